@@ -1,0 +1,41 @@
+// What the site says that it showed in one search.
+
+pub const max_results = 500
+
+// The site's own name for a search or a listing. It's compared byte for byte.
+pub type Id = Text where 1 <= it.size <= 128
+
+// The name of a device or of a ranker version.
+pub type Label = Text where 1 <= it.size <= 64
+
+// Listings from the top of the page down. The first is at position 1.
+pub type Ranking = List<Id>
+  where it.size <= max_results, "has over 500 results", is_distinct(it), "has a listing twice"
+
+fn is_distinct(listings: [Id]) -> Bool {
+  every at in 0..listings.size {
+    every earlier in 0..at { listings[earlier] != listings[at] }
+  }
+}
+
+pub data Search {
+  query: Text,
+  device: Label,
+  ranker: Label,
+  results: Ranking,
+  displayed: Set<Id>,  // The results that reached the screen.
+}
+
+// Combines two posts of one search, as when the traveler has scrolled or turned the page. Either
+// may be the later one. Returns none if they contradict each other.
+pub fn Search.merged(self, other: Search) -> Search? {
+  if @query != other.query or @device != other.device or @ranker != other.ranker { return none }
+  common = min(@results.size, other.results.size)
+  if @results[..common] != other.results[..common] { return none }
+
+  Search {
+    ..self,
+    results: if other.results.size > common { other.results } else { @results },
+    displayed: @displayed.union(other.displayed),
+  }
+}
