@@ -2,13 +2,17 @@
 import error
 import json { Json }
 import unicode
-import server/http { Anyone, NoLimit, Request, Response }
+import server/http { Request, Response }
 import server/rules
 import server/verbs { Verbs }
+import ./callers { Site }
 import ./searches { Id, Label, Ranking, Search }
 import ./state { database }
 
-pub fn add_routes(edit router: http.Router<()>) { router.write("POST /searches", post_search) }
+pub fn add_routes(edit router: http.Router<Text>) { router.write("POST /searches", post_search) }
+
+// A repeated post changes nothing, so there's no need to store idempotency keys.
+fn author(site: Site) -> rules.Actor<Text> { rules.caller(site.caller).ignore_idempotency_key() }
 
 type Query = Text where it.size <= 1000
 
@@ -46,9 +50,9 @@ expect query_key("  Hotels \t in  ZÜRICH ") == "hotels in zürich"
 
 data Saved is Json { id: Id }
 
-fn post_search(_: Anyone<NoLimit>, request: Request, posted: PostedSearch) -> Response {
+fn post_search(site: Site, request: Request, posted: PostedSearch) -> Response {
   search = posted.search()
-  database.write(request, rules.no_caller(), (state, _) => {
+  database.write(request, author(site), (state, _) => {
     earlier = state.searches.get(posted.id)
     merged = (earlier else search).merged(search)
       else fail error.conflict("this id belongs to a different search", code: "different_search")

@@ -4,15 +4,15 @@
 import cores
 import settings
 import system
-import server/auth
 import server/config
 import server/http
 import server/saved_state
 import server/saved_state_disk
+import ./callers
 import ./intake
 import ./state { database }
 
-fn add_routes(edit router: http.Router<()>) {
+fn add_routes(edit router: http.Router<Text>) {
   intake.add_routes(edit router)
   router.health("/healthz", () => true)
 }
@@ -22,6 +22,7 @@ fn main() {
   system.private_file_modes()  // so that this machine's other users can't read what it saves
   host = settings.host("HOST") else "127.0.0.1"
   port = settings.port("PORT") else 8080
+  tokens = callers.tokens_from_env()
   http_config = http.Config { max_body: 256 << 10 }
 
   // Check the settings first, since opening the data may upgrade it, and that can't be undone.
@@ -34,7 +35,7 @@ fn main() {
         host,
         port,
         http_config,
-        auth.no_sign_in,
+        request => tokens.sign_in(request),
         http.coded_errors,
         add_routes,
         store: database.upkeep(),

@@ -1,23 +1,8 @@
 // These tests run the real server on a simulated network, disk and clock.
-import json
-import server/scenarios { Reply, anonymous, power_loss, start }
+import server/scenarios { anonymous, power_loss, start }
+import ./scenes { post_search, reader, search_body, site, with_server }
 
 with scenarios
-
-fn with_server(scene: fn()) { scenarios.run(main, scene) }
-
-fn search_body(id: Str, results: [Text]) -> json.Writer {
-  json.object()
-    .put("id", id)
-    .put("query", "rome")
-    .put("device", "mobile")
-    .put("ranker", "v1")
-    .put("results", results)
-}
-
-fn post_search(id: Str, results: [Text]) -> Reply {
-  anonymous().post("/searches", search_body(id, results).finish())
-}
 
 test "a search outlasts a power failure, and can be extended but not changed" {
   with_server(() => {
@@ -37,9 +22,20 @@ test "a search that makes no sense is refused" {
     expect post_search("s1", List.filled_by(501, n => "h{n}")).status() == 400
 
     stray = search_body("s1", ["a"]).put("displayed", ["b"]).finish()
-    expect anonymous().post("/searches", stray).text_at("field") == "displayed"
-    expect anonymous().post("/searches", stray.replace(`["b"]`, "null")).status() == 400
+    expect site().post("/searches", stray).text_at("field") == "displayed"
+    expect site().post("/searches", stray.replace(`["b"]`, "null")).status() == 400
 
     expect post_search("s1", List.filled_by(500, n => "h{n}")).status() == 201
+  })
+}
+
+test "only the site can post" {
+  with_server(() => {
+    body = search_body("s1", ["a"]).finish()
+    stranger = anonymous().with_header("authorization", "Bearer [REDACTED]")
+    expect anonymous().post("/searches", body).status() == 401
+    expect stranger.post("/searches", body).status() == 401
+    expect reader().post("/searches", body).status() == 403
+    expect site().post("/searches", body).status() == 201
   })
 }

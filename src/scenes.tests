@@ -1,0 +1,39 @@
+// Helpers for the tests that run the real server.
+import json
+import server/scenarios { Reply, TestClient, as_user }
+import ./main
+
+const site_token = "site-token-for-the-tests"
+const reader_token = "reader-token-for-the-tests"
+
+pub fn with_server(scene: fn()) {
+  settings = ["SITE_TOKENS=web:{site_token}", "READER_TOKENS=ann:{reader_token}"]
+  scenarios.run(main.main, settings: settings, scene)
+}
+
+pub fn site() -> TestClient {
+  as_user("web").with_header("authorization", "Bearer {site_token}")
+}
+
+pub fn reader() -> TestClient {
+  as_user("ann").with_header("authorization", "Bearer {reader_token}")
+}
+
+pub fn search_body(
+  id: Str,
+  results: [Text],
+  query: Str = "rome",
+  device: Str = "mobile",
+  ranker: Str = "v1",
+) -> json.Writer {
+  json.object()
+    .put("id", id)
+    .put("query", query)
+    .put("device", device)
+    .put("ranker", ranker)
+    .put("results", results)
+}
+
+pub fn post_search(id: Str, results: [Text]) -> Reply {
+  site().post("/searches", search_body(id, results).finish())
+}
