@@ -8,8 +8,13 @@ import server/verbs { Verbs }
 import ./callers { Site }
 import ./searches { Id, Label, Ranking, Search }
 import ./state { database }
+import ./join { Action, SearchLog }
 
-pub fn add_routes(edit router: http.Router<Text>) { router.write("POST /searches", post_search) }
+pub fn add_routes(edit router: http.Router<Text>) {
+  router.write("POST /searches", post_search)
+  router.write("POST /clicks", post_click)
+  router.write("POST /bookings", post_booking)
+}
 
 // A repeated post changes nothing, so there's no need to store idempotency keys.
 fn author(site: Site) -> rules.Actor<Text> { rules.caller(site.caller).ignore_idempotency_key() }
@@ -53,10 +58,38 @@ data Saved is Json { id: Id }
 fn post_search(site: Site, request: Request, posted: PostedSearch) -> Response {
   search = posted.search()
   database.write(request, author(site), (state, _) => {
-    earlier = state.searches.get(posted.id)
-    merged = (earlier else search).merged(search)
-      else fail error.conflict("this id belongs to a different search", code: "different_search")
-    state.searches.put(posted.id, merged)
-    http.json_of(if earlier is none { 201 } else { 200 }, Saved { id: posted.id })
+    var log = state.logs.get(posted.id) else SearchLog {}
+    is_new = log.search is none
+    log.add_search(search) catch refusal { fail error_for(refusal) }
+    state.logs.put(posted.id, log)
+    http.json_of(if is_new { 201 } else { 200 }, Saved { id: posted.id })
   })
+}
+
+data PostedAction is Json { search: Id, listing: Id }
+data Outcome is Json { status: join.Status }
+
+fn post_click(site: Site, request: Request, posted: PostedAction) -> Response {
+  post_action(site, request, :click, posted)
+}
+
+fn post_booking(site: Site, request: Request, posted: PostedAction) -> Response {
+  post_action(site, request, :booking, posted)
+}
+
+fn post_action(site: Site, request: Request, action: Action, posted: PostedAction) -> Response {
+  database.write(request, author(site), (state, _) => {
+    var log = state.logs.get(posted.search) else SearchLog {}
+    is_new = log.add_action(action, posted.listing) catch refusal { fail error_for(refusal) }
+    state.logs.put(posted.search, log)
+    http.json_of(if is_new { 201 } else { 200 }, Outcome { status: log.status_of(posted.listing) })
+  })
+}
+
+fn error_for(refusal: join.Refusal) -> error.Error {
+  match refusal {
+    :different_search =>
+      error.conflict("this id belongs to a different search", code: "different_search")
+    :over_quota => error.conflict("this search has too many of these already", code: "over_quota")
+  }
 }

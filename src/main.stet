@@ -9,11 +9,13 @@ import server/http
 import server/saved_state
 import server/saved_state_disk
 import ./callers
+import ./inspect
 import ./intake
 import ./state { database }
 
 fn add_routes(edit router: http.Router<Text>) {
   intake.add_routes(edit router)
+  inspect.add_routes(edit router)
   router.health("/healthz", () => true)
 }
 

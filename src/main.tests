@@ -1,6 +1,7 @@
 // These tests run the real server on a simulated network, disk and clock.
-import server/scenarios { anonymous, power_loss, start }
-import ./scenes { post_search, reader, search_body, site, with_server }
+import tasks
+import server/scenarios { anonymous, move_clock, power_loss, start }
+import ./scenes { book, click, post_search, reader, search_body, site, with_server }
 
 with scenarios
 
@@ -29,7 +30,7 @@ test "a search that makes no sense is refused" {
   })
 }
 
-test "only the site can post" {
+test "only the site can post, and only readers can read" {
   with_server(() => {
     body = search_body("s1", ["a"]).finish()
     stranger = anonymous().with_header("authorization", "Bearer [REDACTED]")
@@ -37,5 +38,52 @@ test "only the site can post" {
     expect stranger.post("/searches", body).status() == 401
     expect reader().post("/searches", body).status() == 403
     expect site().post("/searches", body).status() == 201
+
+    for path in ["/clicks", "/bookings"] {
+      action = `{"search":"s1","listing":"a"}`
+      expect anonymous().post(path, action).status() == 401
+      expect reader().post(path, action).status() == 403
+    }
+
+    for path in ["/searches/s1"] {
+      expect anonymous().get(path).status() == 401
+      expect site().get(path).status() == 403
+      expect reader().get(path).status() == 200
+    }
+  })
+}
+
+test "clicks and bookings are joined, whether they come first or much later" {
+  with_server(() => {
+    expect reader().get("/searches/eu%2F1").status() == 404
+    expect click("eu/1", "b").text_at("status") == "awaiting_search"
+    expect reader().get("/searches/eu%2F1").body
+      == `{"search":null,"uncounted_clicks":["b"],"uncounted_bookings":[]}`
+
+    body = search_body("eu/1", ["a", "b", "c"]).put("displayed", ["a", "b"]).finish()
+    expect site().post("/searches", body).status() == 201
+    expect click("eu/1", "c").text_at("status") == "not_shown"
+    expect click("eu/1", "z").text_at("status") == "not_shown"
+
+    move_clock(24h * 400)
+    expect book("eu/1", "b").text_at("status") == "counted"
+
+    joined = reader().get("/searches/eu%2F1")
+    expect joined.json_at("search.results.1")
+      == `{"position":2,"listing":"b","displayed":true,"clicked":true,"booked":true}`
+    expect joined.json_at("search.results.2")
+      == `{"position":3,"listing":"c","displayed":false,"clicked":false,"booked":false}`
+    expect joined.json_at("uncounted_clicks") == `["c","z"]`
+  })
+}
+
+test "a search and two copies of its click may arrive at the same time" {
+  with_server(() => {
+    statuses = simulate(only: [], () => tasks.map_index(3, n => {
+      if n == 0 { post_search("s1", ["a"]).status() } else { click("s1", "a").status() }
+    }))
+
+    expect statuses[0] == 201 and statuses[1..].sorted() == [200, 201]
+    expect reader().get("/searches/s1").json_at("search.results.0.clicked") == "true"
   })
 }

@@ -37,3 +37,11 @@ pub fn search_body(
 pub fn post_search(id: Str, results: [Text]) -> Reply {
   site().post("/searches", search_body(id, results).finish())
 }
+
+pub fn click(search: Str, listing: Str) -> Reply { post_action("/clicks", search, listing) }
+
+pub fn book(search: Str, listing: Str) -> Reply { post_action("/bookings", search, listing) }
+
+fn post_action(path: Str, search: Str, listing: Str) -> Reply {
+  site().post(path, json.object().put("search", search).put("listing", listing).finish())
+}

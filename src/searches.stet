@@ -24,6 +24,16 @@ pub data Search {
   ranker: Label,
   results: Ranking,
   displayed: Set<Id>,  // The results that reached the screen.
+} where displayed.all(listing => results.has(listing))
+
+// Returns whether this says all that an earlier version of the search said.
+pub fn Search.extends(self, earlier: Search) -> Bool {
+  @query == earlier.query
+    and @device == earlier.device
+    and @ranker == earlier.ranker
+    and earlier.results.size <= @results.size
+    and @results[..earlier.results.size] == earlier.results[..]
+    and @displayed.has_all(earlier.displayed)
 }
 
 // Combines two posts of one search, as when the traveler has scrolled or turned the page. Either

@@ -1,11 +1,12 @@
 // The stored data, and the rules that every change to it follows.
 import server/saved_state { Tx }
 import server/store
-import ./searches { Id, Search }
+import ./join { SearchLog }
+import ./searches { Id }
 
 pub type State {
-  // This only grows, so it's on disk.
-  pub searches: store.Table<Id, Search, store.OnDisk> = store.Table(),
+  // By search id. This only grows, so it's on disk.
+  pub logs: store.Table<Id, SearchLog, store.OnDisk> = store.Table(),
 }
 
 pub State is store.Tables
@@ -14,9 +15,12 @@ pub const database = saved_state.Database<State>.new()
 
 pub State is saved_state.Stored {
   fn rules(before: State, after: State, edit tx: Tx) {
-    State { searches } = after
+    State { logs } = after
 
-    none_removed = searches.all_changes(before.searches, (_, _, now) => now is not none)
-    tx.guard_rule("a search is never removed", none_removed)
+    only_grows = logs.all_changes(before.logs, (_, was, now) => {
+      now is some(log) and log.extends(was else SearchLog {})
+    })
+
+    tx.guard_rule("nothing that was posted is lost or changed", only_grows)
   }
 }

@@ -1,5 +1,6 @@
 // Each test breaks a rule in `State.rules` on purpose, so that it's noticed if the rule is
 // weakened.
+import ./searches { Search }
 
 fn is_allowed(before: State, after: State) -> Bool {
   var tx = saved_state.fake_tx("", Moment.epoch())
@@ -7,10 +8,34 @@ fn is_allowed(before: State, after: State) -> Bool {
   tx.broken_rule is none
 }
 
-test "a search is never removed" {
-  var saved = State {}
-  search = Search { query: "rome", device: "mobile", ranker: "v1", results: [], displayed: Set() }
-  saved.searches.put("s1", search)
-  expect is_allowed(State {}, saved)
-  expect not is_allowed(saved, State {})
+const search = Search {
+  query: "rome",
+  device: "mobile",
+  ranker: "v1",
+  results: ["a", "b"],
+  displayed: Set.of(["a"]),
+}
+
+fn state_with(log: SearchLog) -> State {
+  var state = State {}
+  state.logs.put("s1", log)
+  state
+}
+
+test "nothing that was posted is lost or changed" {
+  log = SearchLog { search, clicked: Set.of(["a"]), booked: Set.of(["a"]) }
+  expect is_allowed(State {}, state_with(log))
+  expect not is_allowed(state_with(log), State {})
+
+  damaged = each(
+    SearchLog { ..log, search: none },
+    SearchLog { ..log, clicked: Set() },
+    SearchLog { ..log, booked: Set() },
+    SearchLog { ..log, search: Search { ..search, displayed: Set() } },
+    SearchLog { ..log, search: Search { ..search, results: ["a"] } },
+    SearchLog { ..log, search: Search { ..search, results: ["b", "a"] } },
+    SearchLog { ..log, search: Search { ..search, ranker: "v2" } },
+  )
+
+  expect not is_allowed(state_with(log), state_with(damaged))
 }

@@ -1,0 +1,69 @@
+// Joins a search to its clicks and bookings. All that's posted under a search's id is kept in sets,
+// and what counts is worked out from those, so neither repeats nor the order of arrival matter.
+import json { Json }
+import ./searches { Id, Search }
+
+// A search id's quota of listings with a click, and of listings with a booking.
+const max_listings_acted_on = 2000
+
+pub type Action = click | booking
+
+// All that has been posted under one search id.
+pub data SearchLog {
+  search: Search? = none,  // This is none while only clicks or bookings have arrived.
+  clicked: Set<Id> = Set(),
+  booked: Set<Id> = Set(),
+}
+
+pub type Refusal = different_search | over_quota
+
+pub fn SearchLog.add_search(edit self, posted: Search) {
+  @search = (@search else posted).merged(posted) else fail Refusal.different_search
+}
+
+// Returns false if it's a repeat. An action on a listing that wasn't shown is kept too, since a
+// later post may say that it was.
+pub fn SearchLog.add_action(edit self, action: Action, listing: Id) -> Bool {
+  is_shown = @shows(listing)
+  edit listings = match action {
+    :click => @clicked
+    :booking => @booked
+  }
+
+  if listings.has(listing) { return false }
+  if listings.size >= max_listings_acted_on and not is_shown { fail Refusal.over_quota }
+  listings.add(listing)
+  true
+}
+
+fn SearchLog.shows(self, listing: Id) -> Bool {
+  @search is some(search) and search.displayed.has(listing)
+}
+
+// What becomes of an action on a listing, as things stand.
+pub type Status = counted | awaiting_search | not_shown
+pub Status is Json
+
+pub fn SearchLog.status_of(self, listing: Id) -> Status {
+  if @search is none { :awaiting_search } else if @shows(listing) { :counted } else { :not_shown }
+}
+
+pub data Counts is Json { shown: Int = 0, clicks: Int = 0, bookings: Int = 0 }
+
+// What this search adds to a listing's totals.
+pub fn SearchLog.counts_for(self, listing: Id) -> Counts {
+  if not @shows(listing) { return Counts {} }
+
+  Counts {
+    shown: 1,
+    clicks: if @clicked.has(listing) { 1 } else { 0 },
+    bookings: if @booked.has(listing) { 1 } else { 0 },
+  }
+}
+
+// Returns whether this has everything that an earlier version of the log had.
+pub fn SearchLog.extends(self, earlier: SearchLog) -> Bool {
+  if not (@clicked.has_all(earlier.clicked) and @booked.has_all(earlier.booked)) { return false }
+  first = earlier.search else return true
+  @search is some(search) and search.extends(first)
+}
