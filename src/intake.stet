@@ -6,9 +6,9 @@ import server/http { Request, Response }
 import server/rules
 import server/verbs { Verbs }
 import ./callers { Site }
+import ./join { Action, SearchLog }
 import ./searches { Id, Label, Ranking, Search }
 import ./state { database }
-import ./join { Action, SearchLog }
 
 pub fn add_routes(edit router: http.Router<Text>) {
   router.write("POST /searches", post_search)
@@ -61,7 +61,7 @@ fn post_search(site: Site, request: Request, posted: PostedSearch) -> Response {
     var log = state.logs.get(posted.id) else SearchLog {}
     is_new = log.search is none
     log.add_search(search) catch refusal { fail error_for(refusal) }
-    state.logs.put(posted.id, log)
+    state.save(posted.id, log)
     http.json_of(if is_new { 201 } else { 200 }, Saved { id: posted.id })
   })
 }
@@ -81,7 +81,7 @@ fn post_action(site: Site, request: Request, action: Action, posted: PostedActio
   database.write(request, author(site), (state, _) => {
     var log = state.logs.get(posted.search) else SearchLog {}
     is_new = log.add_action(action, posted.listing) catch refusal { fail error_for(refusal) }
-    state.logs.put(posted.search, log)
+    state.save(posted.search, log)
     http.json_of(if is_new { 201 } else { 200 }, Outcome { status: log.status_of(posted.listing) })
   })
 }

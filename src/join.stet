@@ -50,6 +50,22 @@ pub fn SearchLog.status_of(self, listing: Id) -> Status {
 
 pub data Counts is Json { shown: Int = 0, clicks: Int = 0, bookings: Int = 0 }
 
+pub fn Counts.plus(self, other: Counts) -> Counts {
+  Counts {
+    shown: @shown + other.shown,
+    clicks: @clicks + other.clicks,
+    bookings: @bookings + other.bookings,
+  }
+}
+
+pub fn Counts.minus(self, other: Counts) -> Counts {
+  Counts {
+    shown: @shown - other.shown,
+    clicks: @clicks - other.clicks,
+    bookings: @bookings - other.bookings,
+  }
+}
+
 // What this search adds to a listing's totals.
 pub fn SearchLog.counts_for(self, listing: Id) -> Counts {
   if not @shows(listing) { return Counts {} }
@@ -59,6 +75,14 @@ pub fn SearchLog.counts_for(self, listing: Id) -> Counts {
     clicks: if @clicked.has(listing) { 1 } else { 0 },
     bookings: if @booked.has(listing) { 1 } else { 0 },
   }
+}
+
+// What this search adds to all of its listings together.
+pub fn SearchLog.total(self) -> Counts {
+  search = @search else return Counts {}
+  var total = Counts {}
+  for listing in search.results { total = total.plus(@counts_for(listing)) }
+  total
 }
 
 // Returns whether this has everything that an earlier version of the log had.

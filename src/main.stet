@@ -11,11 +11,13 @@ import server/saved_state_disk
 import ./callers
 import ./inspect
 import ./intake
+import ./positions
 import ./state { database }
 
 fn add_routes(edit router: http.Router<Text>) {
   intake.add_routes(edit router)
   inspect.add_routes(edit router)
+  positions.add_routes(edit router)
   router.health("/healthz", () => true)
 }
 

@@ -45,7 +45,7 @@ test "only the site can post, and only readers can read" {
       expect reader().post(path, action).status() == 403
     }
 
-    for path in ["/searches/s1"] {
+    for path in ["/searches/s1", "/positions?device=mobile"] {
       expect anonymous().get(path).status() == 401
       expect site().get(path).status() == 403
       expect reader().get(path).status() == 200
@@ -85,5 +85,24 @@ test "a search and two copies of its click may arrive at the same time" {
 
     expect statuses[0] == 201 and statuses[1..].sorted() == [200, 201]
     expect reader().get("/searches/s1").json_at("search.results.0.clicked") == "true"
+  })
+}
+
+// This runs many times, with a crash, a power loss or a disk fault at each write in turn.
+test "whatever fails, what was acknowledged is kept, and a retry doesn't count twice" {
+  with_server(() => {
+    _ = click("s1", "a")
+    (posted, booked) = simulate(() => (post_search("s1", ["a"]), book("s1", "a")))
+
+    // A repeat gets 200, which shows that the first was saved.
+    posted_again = post_search("s1", ["a"])
+    booked_again = book("s1", "a")
+    if posted.end is :status(201) { expect posted_again.status() == 200 }
+    if booked.end is :status(201) { expect booked_again.status() == 200 }
+
+    report = reader().get("/positions?device=mobile")
+    for count in ["shown", "clicks", "bookings"] {
+      expect report.int_at("positions.0.{count}") == 1
+    }
   })
 }

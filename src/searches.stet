@@ -8,6 +8,8 @@ pub type Id = Text where 1 <= it.size <= 128
 // The name of a device or of a ranker version.
 pub type Label = Text where 1 <= it.size <= 64
 
+pub type Position = Int where 1 <= it <= max_results
+
 // Listings from the top of the page down. The first is at position 1.
 pub type Ranking = List<Id>
   where it.size <= max_results, "has over 500 results", is_distinct(it), "has a listing twice"

@@ -18,7 +18,7 @@ const search = Search {
 
 fn state_with(log: SearchLog) -> State {
   var state = State {}
-  state.logs.put("s1", log)
+  state.save("s1", log)
   state
 }
 
@@ -38,4 +38,12 @@ test "nothing that was posted is lost or changed" {
   )
 
   expect not is_allowed(state_with(log), state_with(damaged))
+}
+
+test "the tallies move by as much as the logs" {
+  before = state_with(SearchLog { search })
+  var after = copy before
+  counts = each(Counts { shown: 1 }, Counts { clicks: 1 }, Counts { bookings: 1 })
+  after.tallies.put(("mobile", "b", 2, "v1"), counts)
+  expect not is_allowed(before, after)
 }
