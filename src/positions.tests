@@ -1,5 +1,8 @@
 import server/scenarios
-import ./scenes { book, click, post_search, reader, search_body, site, with_server }
+import ./scenes {
+  book, click, post_search, post_swap_experiment, post_traffic, reader, search_body, site,
+  with_server,
+}
 
 test "each position's counts are of what was displayed on that device" with scenarios {
   with_server(() => {
@@ -32,4 +35,23 @@ fn counts_at(report: scenarios.Reply, row: Int) -> (Int, Int, Int) {
     report.int_at("positions.{row}.clicks"),
     report.int_at("positions.{row}.bookings"),
   )
+}
+
+test "a position's advantage comes from the listings that moved, on that device" with scenarios {
+  with_server(() => {
+    post_swap_experiment()
+    post_traffic("v1", 2, [("gem", 1), ("plain", 2)], device: "desktop")
+
+    report = reader().get("/positions?device=mobile")
+    expect report.json_at("positions.0.advantage") == "1"
+    expect report.json_at("positions.1")
+      == `{"position":2,"shown":48,"clicks":5,"bookings":0,"shared_listings":2,`
+        + `"compared_with":1,"advantage":0.25,"why_not":null}`
+    expect report.json_at("positions.2")
+      == `{"position":3,"shown":48,"clicks":3,"bookings":0,"shared_listings":0,`
+        + `"compared_with":null,"advantage":null,"why_not":"no_shared_listings"}`
+
+    desktop = reader().get("/positions?device=desktop")
+    expect desktop.text_at("positions.1.why_not") == "no_shared_listings"
+  })
 }

@@ -45,3 +45,23 @@ pub fn book(search: Str, listing: Str) -> Reply { post_action("/bookings", searc
 fn post_action(path: Str, search: Str, listing: Str) -> Reply {
   site().post(path, json.object().put("search", search).put("listing", listing).finish())
 }
+
+// Posts one ranking several times. Each listing is clicked in as many of those as `clicks` says.
+pub fn post_traffic(ranker: Str, times: Int, clicks: [(Text, Int)], device: Str = "mobile") {
+  results = clicks.map(((listing, _)) => listing)
+  for n in 0..times {
+    id = "{device}-{ranker}-{n}"
+    body = search_body(id, results, device: device, ranker: ranker).finish()
+    expect site().post("/searches", body).status() == 201
+    for (listing, count) in clicks {
+      if n < count { expect click(id, listing).status() == 201 }
+    }
+  }
+}
+
+// On mobile, "gem" is twice as appealing as "plain", and the second position gets a quarter of the
+// clicks of the first. So under v1, "plain" gets more clicks. "fixed" is always third.
+pub fn post_swap_experiment() {
+  post_traffic("v1", 32, [("plain", 8), ("gem", 4), ("fixed", 2)])
+  post_traffic("v2", 16, [("gem", 8), ("plain", 1), ("fixed", 1)])
+}

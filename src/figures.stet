@@ -1,0 +1,11 @@
+// How the reports write their estimates.
+
+// Rounds a figure that isn't negative to six significant digits.
+pub fn rounded(figure: F64) -> F64 {
+  if figure == 0.0 { return 0.0 }
+  scale = 10.0.pow(5.0 - figure.log10().floor())
+  (figure * scale).round() / scale
+}
+
+expect rounded(0.49999999) == 0.5 and rounded(2.0 / 3.0) == 0.666667 and rounded(0.0) == 0.0
+expect rounded(0.000000123456789) == 0.000000123457
