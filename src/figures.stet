@@ -1,4 +1,6 @@
-// How the reports write their estimates.
+// What the reports have in common.
+
+pub type PageSize = Int where 1 <= it <= 1000
 
 // Rounds a figure that isn't negative to six significant digits.
 pub fn rounded(figure: F64) -> F64 {
@@ -9,3 +11,8 @@ pub fn rounded(figure: F64) -> F64 {
 
 expect rounded(0.49999999) == 0.5 and rounded(2.0 / 3.0) == 0.666667 and rounded(0.0) == 0.0
 expect rounded(0.000000123456789) == 0.000000123457
+
+// Returns none if there's nothing to divide by.
+pub fn ratio(part: F64, whole: F64) -> F64? {
+  if whole > 0.0 { rounded(part / whole) } else { none }
+}

@@ -8,6 +8,7 @@ import server/config
 import server/http
 import server/saved_state
 import server/saved_state_disk
+import ./appeal
 import ./callers
 import ./inspect
 import ./intake
@@ -18,6 +19,7 @@ fn add_routes(edit router: http.Router<Text>) {
   intake.add_routes(edit router)
   inspect.add_routes(edit router)
   positions.add_routes(edit router)
+  appeal.add_routes(edit router)
   router.health("/healthz", () => true)
 }
 

@@ -22,11 +22,12 @@ pub data Cell { position: Position, counts: Counts }
 // The positions where one listing was displayed, from the top down, each once.
 pub data History { listing: Id, cells: List<Cell> }
 
-// Returns a history for each listing that was displayed on a device, under any ranker.
-pub fn histories(tallies: Tallies, device: Label) -> List<History> {
+// Returns a history for each listing that was displayed on a device, under one ranker or any.
+pub fn histories(tallies: Tallies, device: Label, only_ranker: Label? = none) -> List<History> {
   var found = List<History>()
   for row in tallies.all().under(device) {
-    (_, listing, position, _) = row.key()
+    (_, listing, position, ranker) = row.key()
+    if only_ranker is some(wanted) and ranker != wanted { continue }
     if found.last()?.listing != listing { found.push(History { listing, cells: [] }) }
     found[found.size - 1].add(position, row.value())
   }

@@ -1,0 +1,34 @@
+// The one group of positions that a device's adjusted figures are measured on. Figures from two
+// groups can't be added or ranked together, since that would compare their positions.
+import ./advantage { Advantages }
+import ./links { slots }
+
+pub type Scale {
+  // The group's top position. It's none if no two positions can be compared.
+  pub readonly baseline: Size?,
+  // By position, its advantage over the baseline, or none if it's outside the group.
+  pub readonly advantages: List<F64?>,
+}
+
+// Takes the group that has the most clicks, or the higher one if two tie. That isn't always
+// position 1's, since a site may keep its top position for one listing.
+pub fn Scale.of(estimated: Advantages) -> Scale {
+  var clicks = List.filled(slots, 0)  // By reference.
+  for position, estimate in estimated.estimates {
+    if estimate is :compared(found) {
+      clicks[found.reference] += estimated.evidence[position].counts.clicks
+    }
+  }
+
+  most = clicks.max()
+  baseline = clicks.find_where(count => count > 0 and count == most)
+  advantages = estimated.estimates.map(estimate => {
+    if estimate is :compared(found) and found.reference == baseline {
+      some(found.advantage)
+    } else {
+      none
+    }
+  })
+
+  Scale { baseline, advantages }
+}
