@@ -13,6 +13,7 @@ import ./callers
 import ./inspect
 import ./intake
 import ./positions
+import ./quality
 import ./state { database }
 
 fn add_routes(edit router: http.Router<Text>) {
@@ -20,6 +21,7 @@ fn add_routes(edit router: http.Router<Text>) {
   inspect.add_routes(edit router)
   positions.add_routes(edit router)
   appeal.add_routes(edit router)
+  quality.add_routes(edit router)
   router.health("/healthz", () => true)
 }
 

@@ -2,6 +2,7 @@
 import server/saved_state { Tx }
 import server/store
 import ./join { Counts, SearchLog }
+import ./outcomes { Outcomes }
 import ./searches { Id }
 import ./tallies { Tallies, count_change }
 
@@ -9,6 +10,7 @@ pub type State {
   // By search id. This only grows, so it's on disk.
   pub readonly logs: store.Table<Id, SearchLog, store.OnDisk> = store.Table(),
   pub readonly tallies: Tallies = store.Table(),
+  pub readonly by_ranker: outcomes.ByRanker = store.Table(),
 }
 
 pub State is store.Tables
@@ -19,13 +21,19 @@ pub const database = saved_state.Database<State>.new()
 pub fn State.save(edit self, id: Id, log: SearchLog) {
   was = @logs.get(id) else SearchLog {}
   if log == was { return }
-  count_change(edit @tallies, was, log)
   @logs.put(id, log)
+  count_change(edit @tallies, was, log)
+
+  search = log.search else return
+  (before, after) = (outcomes.of_log(was), outcomes.of_log(log))
+  if before == after { return }
+  ranker = (search.device, search.ranker)
+  @by_ranker.put(ranker, (@by_ranker.get(ranker) else Outcomes {}).replacing(before, after))
 }
 
 pub State is saved_state.Stored {
   fn rules(before: State, after: State, edit tx: Tx) {
-    State { logs, tallies: _ } = after
+    State { logs, tallies: _, by_ranker: _ } = after
 
     only_grows = logs.all_changes(before.logs, (_, was, now) => {
       now is some(log) and log.extends(was else SearchLog {})
