@@ -10,6 +10,7 @@ import server/saved_state
 import server/saved_state_disk
 import ./appeal
 import ./callers
+import ./dead_ends
 import ./inspect
 import ./intake
 import ./positions
@@ -22,6 +23,7 @@ fn add_routes(edit router: http.Router<Text>) {
   positions.add_routes(edit router)
   appeal.add_routes(edit router)
   quality.add_routes(edit router)
+  dead_ends.add_routes(edit router)
   router.health("/healthz", () => true)
 }
 

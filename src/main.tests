@@ -45,7 +45,9 @@ test "only the site can post, and only readers can read" {
       expect reader().post(path, action).status() == 403
     }
 
-    for path in ["/searches/s1", "/positions?device=mobile", "/appeal?device=mobile", "/quality"] {
+    for path in [
+      "/searches/s1", "/positions?device=mobile", "/appeal?device=mobile", "/quality", "/dead-ends",
+    ] {
       expect anonymous().get(path).status() == 401
       expect site().get(path).status() == 403
       expect reader().get(path).status() == 200

@@ -9,6 +9,7 @@ pub data Outcomes {
   nothing_displayed: Int = 0,
   with_click: Int = 0,
   with_booking: Int = 0,
+  dead_ends: Int = 0,  // These have neither a click nor a booking.
 }
 
 // What one search adds to the totals. That's nothing until the search itself has arrived.
@@ -21,6 +22,7 @@ pub fn of_log(log: SearchLog) -> Outcomes {
     nothing_displayed: one_if(total.shown == 0),
     with_click: one_if(total.clicks > 0),
     with_booking: one_if(total.bookings > 0),
+    dead_ends: one_if(total.clicks == 0 and total.bookings == 0),
   }
 }
 
@@ -35,8 +37,21 @@ pub fn Outcomes.replacing(self, was: Outcomes, now: Outcomes) -> Outcomes {
     nothing_displayed: @nothing_displayed - was.nothing_displayed + now.nothing_displayed,
     with_click: @with_click - was.with_click + now.with_click,
     with_booking: @with_booking - was.with_booking + now.with_booking,
+    dead_ends: @dead_ends - was.dead_ends + now.dead_ends,
   }
 }
 
 // By device and ranker.
 pub type ByRanker = store.Table<(Label, Label), Outcomes>
+
+// By query. Most queries are only ever typed once, so this keeps growing, and is on disk.
+pub type ByQuery = store.Table<Text, Outcomes, store.OnDisk, QueryIndexes>
+
+// The key is the number of dead ends, negated.
+pub data QueryIndexes { worst_first: store.Index<Int> }
+
+pub QueryIndexes is store.Indexes<Text, Outcomes> {
+  fn add_keys(edit self, _query: Text, ended: Outcomes) {
+    if ended.dead_ends > 0 { @worst_first.add(-ended.dead_ends) }
+  }
+}

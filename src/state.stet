@@ -11,6 +11,7 @@ pub type State {
   pub readonly logs: store.Table<Id, SearchLog, store.OnDisk> = store.Table(),
   pub readonly tallies: Tallies = store.Table(),
   pub readonly by_ranker: outcomes.ByRanker = store.Table(),
+  pub readonly by_query: outcomes.ByQuery = store.Table(),
 }
 
 pub State is store.Tables
@@ -29,11 +30,13 @@ pub fn State.save(edit self, id: Id, log: SearchLog) {
   if before == after { return }
   ranker = (search.device, search.ranker)
   @by_ranker.put(ranker, (@by_ranker.get(ranker) else Outcomes {}).replacing(before, after))
+  query = search.query
+  @by_query.put(query, (@by_query.get(query) else Outcomes {}).replacing(before, after))
 }
 
 pub State is saved_state.Stored {
   fn rules(before: State, after: State, edit tx: Tx) {
-    State { logs, tallies: _, by_ranker: _ } = after
+    State { logs, tallies: _, by_ranker: _, by_query: _ } = after
 
     only_grows = logs.all_changes(before.logs, (_, was, now) => {
       now is some(log) and log.extends(was else SearchLog {})

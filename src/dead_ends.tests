@@ -1,0 +1,53 @@
+import server/scenarios
+import ./scenes { book, click, reader, search_body, site, with_server }
+
+with scenarios
+
+fn search(id: Str, query: Str, results: [Text] = ["a"]) {
+  expect site().post("/searches", search_body(id, results, query: query).finish()).status() == 201
+}
+
+fn dead_ends(filters: Str = "") -> scenarios.Reply { reader().get("/dead-ends?{filters}") }
+
+test "a query is listed once it has twice ended without a click, until a late one arrives" {
+  with_server(() => {
+    search("s1", "Igloo in Rome")
+    expect dead_ends().body == `{"queries":[],"next":null}`
+
+    search("s2", " igloo  in rome", [])
+    _ = click("s1", "never-shown")
+    expect dead_ends().json_at("queries")
+      == `[{"query":"igloo in rome","searches":2,"dead_ends":2,"nothing_displayed":1}]`
+
+    _ = click("s1", "a")
+    expect dead_ends().int_at("queries.size") == 0
+    expect dead_ends("min_times=1").int_at("queries.0.dead_ends") == 1
+  })
+}
+
+test "a search that led to a booking isn't a dead end" {
+  with_server(() => {
+    search("s1", "rome")
+    _ = book("s1", "a")
+    expect dead_ends("min_times=1").int_at("queries.size") == 0
+  })
+}
+
+test "the worst queries come first, in pages, and mostly successful ones can be left out" {
+  with_server(() => {
+    for n in 0..2 { search("oslo-{n}", "oslo") }
+    for n in 0..4 { search("rome-{n}", "rome") }
+    _ = click("rome-0", "a")
+
+    first = dead_ends("limit=1")
+    second = dead_ends("limit=1&from={first.text_at("next").percent_encode()}")
+    expect first.text_at("queries.0.query") == "rome"
+      and second.text_at("queries.0.query") == "oslo"
+    expect second.json_at("next") == "null"
+
+    expect dead_ends("min_percent=75").int_at("queries.size") == 2
+    expect dead_ends("min_percent=76").json_at("queries") == second.json_at("queries")
+    expect dead_ends("min_times=3").json_at("queries") == first.json_at("queries")
+    expect dead_ends("min_times=0").status() == 400
+  })
+}
