@@ -1,0 +1,133 @@
+#!/usr/bin/env python3
+"""Runs the built server on simulated travelers, whose true behavior is known, and checks that the
+reports recover it after a kill. Then sends it the largest inputs that it allows."""
+import collections
+import concurrent.futures
+import http.client
+import json
+import math
+import os
+import random
+import subprocess
+import threading
+import time
+
+PORT = int(os.environ["PORT"])
+SITE, READER = "site-token-for-this-script", "reader-token-for-this-script"
+connections = threading.local()
+
+
+def call(method, path, body=None):
+    if not hasattr(connections, "own"):
+        connections.own = http.client.HTTPConnection("127.0.0.1", PORT, timeout=60)
+    token = READER if method == "GET" else SITE
+    headers = {"authorization": f"Bearer {token}", "content-type": "application/json"}
+    connections.own.request(method, path, body and json.dumps(body), headers)
+    reply = connections.own.getresponse()
+    text = reply.read()
+    assert reply.status in (200, 201), (method, path, reply.status, text)
+    return text
+
+
+def get(path):
+    return json.loads(call("GET", path))
+
+
+def post_all(posts):
+    with concurrent.futures.ThreadPoolExecutor(32) as pool:
+        list(pool.map(lambda post: call("POST", *post), posts))
+
+
+def start():
+    env = dict(os.environ, SITE_TOKENS=f"web:{SITE}", READER_TOKENS=f"ann:{READER}")
+    server = subprocess.Popen([os.environ["PROGRAM"]], env=env, stderr=open("server.log", "a"))
+    for _ in range(600):
+        vars(connections).clear()
+        try:
+            call("GET", "/healthz")
+            return server
+        except ConnectionError:
+            time.sleep(0.1)
+    server.kill()
+    raise AssertionError("the server didn't start")
+
+
+APPEAL = {f"h{n}": 0.9 - 0.07 * n for n in range(12)}
+ADVANTAGE = [1, 0.7, 0.5, 0.4, 0.3]
+
+
+def simulated_posts():
+    """Both rankers favor appealing listings, so raw click rates overstate the top's advantage."""
+    rng = random.Random(1)
+    posts, shown, clicks = [], collections.Counter(), collections.Counter()
+    for n in range(8000):
+        ranker, noise = rng.choice([("sharp", 0.1), ("vague", 0.6)])
+        candidates = rng.sample(sorted(APPEAL), 5)
+        results = sorted(candidates, key=lambda name: rng.gauss(-APPEAL[name], noise))
+        displayed = results[: rng.choice([3, 5, 5])]
+        search = dict(id=f"s{n}", query="rome", device="mobile", ranker=ranker)
+        posts.append(("/searches", dict(search, results=results, displayed=displayed)))
+        posts.append(("/clicks", dict(search=f"s{n}", listing="never-shown")))
+        for at, listing in enumerate(displayed):
+            shown[at] += 1
+            if rng.random() < APPEAL[listing] * ADVANTAGE[at]:
+                clicks[at] += 1
+                posts += [("/clicks", dict(search=f"s{n}", listing=listing))] * rng.choice([1, 1, 2])
+    rng.shuffle(posts)
+    return posts, shown, clicks
+
+
+def check_estimates(shown, clicks):
+    positions = get("/positions?device=mobile")["positions"]
+    assert len(positions) == 5
+    for at, row in enumerate(positions):
+        assert (row["shown"], row["clicks"]) == (shown[at], clicks[at]), row
+        assert abs(row["advantage"] - ADVANTAGE[at]) < 0.04, row
+    raw_advantage = (clicks[3] / shown[3]) / (clicks[0] / shown[0])
+    assert raw_advantage < ADVANTAGE[3] - 0.1, "raw rates should be far off"
+
+    listings = get("/appeal?device=mobile")["listings"]
+    assert len(listings) == len(APPEAL)
+    for row in listings:
+        assert abs(row["appeal"] - APPEAL[row["listing"]]) < 0.06, row
+
+    sharp, vague = get("/quality")["rankers"]
+    assert sharp["adjusted_dcg"] > vague["adjusted_dcg"]
+    assert sharp["adjusted_mean_position"] < vague["adjusted_mean_position"]
+
+
+def check_largest():
+    """Every field is at its limit, and every listing is at 20 of the 500 positions."""
+    rng = random.Random(2)
+    names = [f"{n:x>128}" for n in range(500)]
+    device, posts = "d" * 64, []
+    for n in range(20):
+        results, search = rng.sample(names, 500), f"{n:s>128}"
+        fields = dict(id=search, query="İ" * 500, device=device, ranker="r" * 64)
+        posts.append(("/searches", dict(fields, results=results, displayed=results)))
+        clicked = results if n == 0 else results[:5]
+        posts += [("/clicks", dict(search=search, listing=name)) for name in clicked]
+    posts += [("/clicks", dict(search=f"{1:s>128}", listing=name)) for name in names]
+    posts += [("/bookings", dict(search=f"{0:s>128}", listing=f"{n:y>128}")) for n in range(2000)]
+    post_all(posts)
+
+    positions = get(f"/positions?device={device}")["positions"]
+    assert len(positions) == 500 and all(math.isfinite(row["advantage"]) for row in positions)
+    assert len(get(f"/appeal?device={device}&limit=1000")["listings"]) == 500
+    assert get(f"/quality?device={device}")["rankers"][0]["searches"] == 20
+    assert len(get(f"/searches/{0:s>128}")["uncounted_bookings"]) == 2000
+    assert len(get("/dead-ends?min_times=1&limit=1000")["queries"]) == 1
+
+
+server = start()
+try:
+    posts, shown, clicks = simulated_posts()
+    post_all(posts)
+    server.kill()
+    server.wait()
+    server = start()
+    check_estimates(shown, clicks)
+    check_largest()
+finally:
+    server.kill()
+    server.wait()
