@@ -17,14 +17,20 @@ import ./positions
 import ./quality
 import ./state { database }
 
+// A report may read all of a device's tallies. It gives way to the site's posts, but isn't cut off.
+const report_options = http.Options { slow: :finish, memory: 2 << 30 }
+
 fn add_routes(edit router: http.Router<Text>) {
   intake.add_routes(edit router)
   inspect.add_routes(edit router)
-  positions.add_routes(edit router)
-  appeal.add_routes(edit router)
-  quality.add_routes(edit router)
-  dead_ends.add_routes(edit router)
   router.health("/healthz", () => true)
+
+  router.with(report_options, reports => {
+    positions.add_routes(edit reports)
+    appeal.add_routes(edit reports)
+    quality.add_routes(edit reports)
+    dead_ends.add_routes(edit reports)
+  })
 }
 
 // HOSTS lists the names that the server answers to, and DATA is the folder for its data.
