@@ -18,12 +18,38 @@ pub data SearchLog {
 pub type Refusal = different_search | over_quota
 
 pub fn SearchLog.add_search(edit self, posted: Search) {
+  claim fails == ((old @search) is some(earlier) and earlier.merged(posted) is none)
+  claim if succeeds { @search is some(search) and search.extends(posted) }
+  claim if succeeds {
+    every listing: Id {
+      @shows(listing) == ((old self).shows(listing) or posted.displayed.has(listing))
+    }
+  }
+
+  claim @extends(old self)
+  claim identical(@clicked, old @clicked) and identical(@booked, old @booked)
+
   @search = (@search else posted).merged(posted) else fail Refusal.different_search
 }
 
 // Returns false if it's a repeat. An action on a listing that wasn't shown is kept too, since a
 // later post may say that it was.
 pub fn SearchLog.add_action(edit self, action: Action, listing: Id) -> Bool {
+  // It's never refused for a listing that was shown, or while there's room.
+  claim if @shows(listing) or (old @clicked.size < 2000 and old @booked.size < 2000) { succeeds }
+  claim if succeeds { result == not (old self).has_action(action, listing) }
+
+  // Just this action is recorded, so a repeat changes nothing.
+  claim every other_action: Action {
+    every other: Id {
+      @has_action(other_action, other)
+        == ((old self).has_action(other_action, other)
+          or (succeeds and other_action == action and other == listing))
+    }
+  }
+
+  claim identical(@search, old @search) and @extends(old self)
+
   is_shown = @shows(listing)
   edit listings = match action {
     :click => @clicked
@@ -34,6 +60,10 @@ pub fn SearchLog.add_action(edit self, action: Action, listing: Id) -> Bool {
   if listings.size >= max_listings_acted_on and not is_shown { fail Refusal.over_quota }
   listings.add(listing)
   true
+}
+
+spec fn SearchLog.has_action(self, action: Action, listing: Id) -> Bool {
+  if action is :click { @clicked.has(listing) } else { @booked.has(listing) }
 }
 
 fn SearchLog.shows(self, listing: Id) -> Bool {
@@ -68,6 +98,15 @@ pub fn Counts.minus(self, other: Counts) -> Counts {
 
 // What this search adds to a listing's totals.
 pub fn SearchLog.counts_for(self, listing: Id) -> Counts {
+  claim result.shown
+    == if @search is some(search) and search.displayed.has(listing) { 1 } else { 0 }
+  claim result.clicks == if @clicked.has(listing) { result.shown } else { 0 }
+  claim result.bookings == if @booked.has(listing) { result.shown } else { 0 }
+
+  // One search never gives a listing two clicks, or any for a search that didn't return it.
+  claim 0 <= result.clicks <= result.shown <= 1 and 0 <= result.bookings <= result.shown
+  claim if result.shown > 0 { @search is some(search) and search.results.has(listing) }
+
   if not @shows(listing) { return Counts {} }
 
   Counts {

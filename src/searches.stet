@@ -41,6 +41,23 @@ pub fn Search.extends(self, earlier: Search) -> Bool {
 // Combines two posts of one search, as when the traveler has scrolled or turned the page. Either
 // may be the later one. Returns none if they contradict each other.
 pub fn Search.merged(self, other: Search) -> Search? {
+  claim (result is not none)
+    == (@query == other.query
+      and @device == other.device
+      and @ranker == other.ranker
+      and every at in 0..min(@results.size, other.results.size) {
+        @results[at] == other.results[at]
+      })
+
+  claim if result is some(both) { both.extends(self) and both.extends(other) }
+
+  // A listing is only ever taken as displayed because a post said so.
+  claim if result is some(both) {
+    every listing: Id {
+      both.displayed.has(listing) == (@displayed.has(listing) or other.displayed.has(listing))
+    }
+  }
+
   if @query != other.query or @device != other.device or @ranker != other.ranker { return none }
   common = min(@results.size, other.results.size)
   if @results[..common] != other.results[..common] { return none }

@@ -20,6 +20,8 @@ pub const database = saved_state.Database<State>.new()
 
 // This is the only way to edit the State, so the totals always follow the logs.
 pub fn State.save(edit self, id: Id, log: SearchLog) {
+  proved require log.extends(@logs.row(id) else SearchLog {})
+
   was = @logs.get(id) else SearchLog {}
   if log == was { return }
   @logs.put(id, log)
@@ -42,7 +44,8 @@ pub State is saved_state.Stored {
       now is some(log) and log.extends(was else SearchLog {})
     })
 
-    tx.guard_rule("nothing that was posted is lost or changed", only_grows)
+    kept_everything = tx.keeps_rule("nothing that was posted is lost or changed", only_grows)
+    proved require kept_everything
 
     adds_up = tallies_follow(before, after, it => it.shown)
       and tallies_follow(before, after, it => it.clicks)
