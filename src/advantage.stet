@@ -23,6 +23,15 @@ pub type Advantages {
 }
 
 pub fn estimate(histories: [History]) -> Advantages {
+  // A position is never compared with one that no shared listings connect it to.
+  claim every island: Set<Int> {
+    if links.is_island(island, histories) {
+      every position, estimate in result.estimates {
+        if estimate is :compared(found) { island.has(position) == island.has(found.reference) }
+      }
+    }
+  }
+
   evidence = evidence_in(histories)
   references = links.references(histories)
   fitted = fit_groups(histories, references)

@@ -11,9 +11,34 @@ import ./tallies { History }
 // Lists by position have this size, and don't use index 0.
 pub const slots = max_results + 1
 
+// Whether no listing was displayed both at one of these positions and at one outside them. Two
+// positions have no shared listings to connect them if some island has one and not the other.
+pub spec fn is_island(positions: Set<Int>, histories: [History]) -> Bool {
+  every history in histories {
+    every a in history.cells {
+      every b in history.cells { positions.has(a.position) == positions.has(b.position) }
+    }
+  }
+}
+
+spec fn none_cross(links: [List<Bool>], positions: Set<Int>) -> Bool {
+  every from, row in links {
+    every to, is_linked in row {
+      if is_linked { positions.has(from) == positions.has(to) }
+    }
+  }
+}
+
 // Returns, by position, the highest position on the page that it can be compared with, which may be
 // itself. Positions with the same reference make up a group.
 pub fn references(histories: [History]) -> List<Size> {
+  claim result.size == slots
+  claim every island: Set<Int> {
+    if is_island(island, histories) {
+      every position, reference in result { island.has(position) == island.has(reference) }
+    }
+  }
+
   links = links_in(histories)
   reach = List.filled_by(slots, start => reached_from(links, start))
   List.filled_by(slots, position => {
@@ -26,6 +51,10 @@ pub fn references(histories: [History]) -> List<Size> {
 }
 
 fn links_in(histories: [History]) -> List<List<Bool>> {
+  claim every island: Set<Int> {
+    if is_island(island, histories) { none_cross(result, island) }
+  }
+
   var links = List.filled(slots, List.filled(slots, false))
   for history in histories {
     for clicked in history.cells {
@@ -38,10 +67,18 @@ fn links_in(histories: [History]) -> List<List<Bool>> {
 }
 
 fn reached_from(links: [List<Bool>], start: Size) -> List<Bool> {
+  claim stays_on_islands(links, start, result)
+
   var is_reached = List.filled(slots, false), to_visit: List<Size> = [start]
   is_reached[start] = true
   while to_visit.pop() is some(from) {
+    invariant stays_on_islands(links, start, is_reached)
+    invariant every waiting in to_visit { is_reached.get(waiting) == true }
+
     for to, is_linked in links[from] {
+      invariant stays_on_islands(links, start, is_reached) and is_reached.get(from) == true
+      invariant every waiting in to_visit { is_reached.get(waiting) == true }
+
       if is_linked and not is_reached[to] {
         is_reached[to] = true
         to_visit.push(to)
@@ -50,4 +87,14 @@ fn reached_from(links: [List<Bool>], start: Size) -> List<Bool> {
   }
 
   is_reached
+}
+
+spec fn stays_on_islands(links: [List<Bool>], start: Int, reached: [Bool]) -> Bool {
+  every island: Set<Int> {
+    if none_cross(links, island) {
+      every position, is_reached in reached {
+        if is_reached { island.has(position) == island.has(start) }
+      }
+    }
+  }
 }

@@ -31,3 +31,28 @@ test "the way back may go through other listings" {
 
   expect references(histories)[1..4] == [1, 1, 1]
 }
+
+type Near = Int where 1 <= it <= 5
+
+// Each move is a listing that was clicked at one position, and shown at another without a click.
+test "positions are grouped exactly when links lead both ways" (moves: List<(Near, Near)>) {
+  histories = moves.filter(((from, to)) => from != to).map(((from, to)) => {
+    history("a", if from < to { [(from, 1, 1), (to, 1, 0)] } else { [(to, 1, 0), (from, 1, 1)] })
+  })
+
+  var leads = Set.of(moves)
+  for via in 1..=5 {
+    for from in 1..=5 {
+      for to in 1..=5 {
+        if leads.has((from, via)) and leads.has((via, to)) { leads.add((from, to)) }
+      }
+    }
+  }
+
+  found = references(histories)
+  for a in 1..=5 {
+    for b in 1..a {
+      expect (found[a] == found[b]) == (leads.has((a, b)) and leads.has((b, a)))
+    }
+  }
+}

@@ -13,6 +13,14 @@ pub type Scale {
 // Takes the group that has the most clicks, or the higher one if two tie. That isn't always
 // position 1's, since a site may keep its top position for one listing.
 pub fn Scale.of(estimated: Advantages) -> Scale {
+  // A position is on the scale only if it was compared with the baseline.
+  claim every position, advantage in result.advantages {
+    if advantage is not none {
+      estimated.estimates.get(position) is some(:compared(found))
+        and found.reference == result.baseline
+    }
+  }
+
   var clicks = List.filled(slots, 0)  // By reference.
   for position, estimate in estimated.estimates {
     if estimate is :compared(found) {
