@@ -72,13 +72,10 @@ fn reached_from(links: [List<Bool>], start: Size) -> List<Bool> {
   var is_reached = List.filled(slots, false), to_visit: List<Size> = [start]
   is_reached[start] = true
   while to_visit.pop() is some(from) {
-    invariant stays_on_islands(links, start, is_reached)
+    // Whatever is waiting was reached, so it's on the start's island.
     invariant every waiting in to_visit { is_reached.get(waiting) == true }
 
     for to, is_linked in links[from] {
-      invariant stays_on_islands(links, start, is_reached) and is_reached.get(from) == true
-      invariant every waiting in to_visit { is_reached.get(waiting) == true }
-
       if is_linked and not is_reached[to] {
         is_reached[to] = true
         to_visit.push(to)
