@@ -39,7 +39,9 @@ fn main() {
   host = settings.host("HOST") else "127.0.0.1"
   port = settings.port("PORT") else 8080
   tokens = callers.tokens_from_env()
-  http_config = http.Config { max_body: 256 << 10 }
+
+  // The largest search fits, however it is escaped.
+  http_config = http.Config { max_body: 1 << 20 }
 
   // Check the settings first, since opening the data may upgrade it, and that can't be undone.
   http_config.validate(host)
