@@ -23,3 +23,18 @@ SPEC.md doesn't settle these. Each has the answer that the program gives today.
 5. Positions with no shared listings to connect them are never compared.
 6. A listing doesn't look more appealing just because it was shown higher.
 7. Only the site can post, and only engineers and analysts can read.
+
+## Other rules that a user would notice
+- Ids, devices and rankers are compared byte for byte, so `Mobile` and `mobile` are two devices.
+- Queries that differ only in case or spacing are one query, which is kept in lower case.
+- All of the site's tokens share one set of search ids.
+- A result's position is its place in `results`, even if some above it weren't displayed.
+- Advantages are fitted for each device, from all of its rankers together. A `ranker` filter narrows
+  the clicks and showings that are adjusted, and not the advantages.
+- A search that displayed nothing is left out of a ranker's rates. It's still a dead end for its
+  query, and both reports count it under `nothing_displayed`.
+- Once a search id has clicks on 2,000 listings, a click on another that it hasn't shown gets 409.
+  The same goes for bookings.
+- If two groups of positions have the same number of clicks, the higher one gives the baseline.
+- Estimates and rates are rounded to six significant digits.
+- A page has 100 rows unless `limit` says otherwise, and 1,000 at most.
