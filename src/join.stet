@@ -118,9 +118,23 @@ pub fn SearchLog.counts_for(self, listing: Id) -> Counts {
 
 // What this search adds to all of its listings together.
 pub fn SearchLog.total(self) -> Counts {
+  claim result.shown >= 0 and result.clicks >= 0 and result.bookings >= 0
+  claim (result.shown > 0) == any listing: Id { @shows(listing) }
+  claim (result.clicks > 0) == any listing: Id { @shows(listing) and @clicked.has(listing) }
+  claim (result.bookings > 0) == any listing: Id { @shows(listing) and @booked.has(listing) }
+
   search = @search else return Counts {}
   var total = Counts {}
-  for listing in search.results { total = total.plus(@counts_for(listing)) }
+  for at, listing in search.results {
+    spec done = search.results[..at]
+
+    invariant (total.shown > 0) == any it in done { @shows(it) }
+    invariant (total.clicks > 0) == any it in done { @shows(it) and @clicked.has(it) }
+    invariant (total.bookings > 0) == any it in done { @shows(it) and @booked.has(it) }
+
+    total = total.plus(@counts_for(listing))
+  }
+
   total
 }
 

@@ -1,7 +1,7 @@
 // Running totals of how searches turned out.
 import server/store
 import ./join { SearchLog }
-import ./searches { Label }
+import ./searches { Id, Label }
 
 // Each of these is a number of searches.
 pub data Outcomes {
@@ -14,6 +14,14 @@ pub data Outcomes {
 
 // What one search adds to the totals. That's nothing until the search itself has arrived.
 pub fn of_log(log: SearchLog) -> Outcomes {
+  claim result == part_of(log)
+
+  // A search that led to a click or a booking is never called a dead end.
+  claim every listing: Id {
+    counts = log.counts_for(listing)
+    if counts.clicks > 0 or counts.bookings > 0 { result.dead_ends == 0 }
+  }
+
   if log.search is none { return Outcomes {} }
   total = log.total()
 
@@ -23,6 +31,22 @@ pub fn of_log(log: SearchLog) -> Outcomes {
     with_click: one_if(total.clicks > 0),
     with_booking: one_if(total.bookings > 0),
     dead_ends: one_if(total.clicks == 0 and total.bookings == 0),
+  }
+}
+
+// The same, in terms of what was posted.
+pub spec fn part_of(log: SearchLog) -> Outcomes {
+  search = log.search else return Outcomes {}
+  is_displayed = any listing: Id { search.displayed.has(listing) }
+  is_clicked = any listing: Id { search.displayed.has(listing) and log.clicked.has(listing) }
+  is_booked = any listing: Id { search.displayed.has(listing) and log.booked.has(listing) }
+
+  Outcomes {
+    searches: 1,
+    nothing_displayed: if is_displayed { 0 } else { 1 },
+    with_click: if is_clicked { 1 } else { 0 },
+    with_booking: if is_booked { 1 } else { 0 },
+    dead_ends: if is_clicked or is_booked { 0 } else { 1 },
   }
 }
 

@@ -33,7 +33,7 @@ pub fn count_change(edit tallies: Tallies, was: SearchLog, now: SearchLog) {
 
 // What a search adds to one tally. That's nothing, unless it had that listing at that position, on
 // that device and under that ranker.
-spec fn part_in(key: Key, log: SearchLog) -> Counts {
+pub spec fn part_in(key: Key, log: SearchLog) -> Counts {
   (device, listing, position, ranker) = key
   search = log.search else return Counts {}
   is_here = search.device == device
