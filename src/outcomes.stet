@@ -79,3 +79,60 @@ pub QueryIndexes is store.Indexes<Text, Outcomes> {
     if ended.dead_ends > 0 { @worst_first.add(-ended.dead_ends) }
   }
 }
+
+// Brings one search's part in the totals up to date.
+pub fn count_change(
+  edit by_ranker: ByRanker,
+  edit by_query: ByQuery,
+  was: SearchLog,
+  now: SearchLog,
+) {
+  proved require now.extends(was)
+
+  claim every key: (Label, Label) {
+    has_moved(by_ranker.row(key), (old by_ranker).row(key), :ranker(key.0, key.1), was, now)
+  }
+
+  claim every query: Text {
+    has_moved(by_query.row(query), (old by_query).row(query), :query(query), was, now)
+  }
+
+  search = now.search else return
+  (before, after) = (of_log(was), of_log(now))
+  if before == after { return }
+  ranker = (search.device, search.ranker)
+  by_ranker.put(ranker, (by_ranker.get(ranker) else Outcomes {}).replacing(before, after))
+  query = search.query
+  by_query.put(query, (by_query.get(query) else Outcomes {}).replacing(before, after))
+}
+
+// The searches that one row of outcomes is about.
+pub type Group = ranker(Label, Label) | query(Text)
+
+pub spec fn part_in(group: Group, log: SearchLog) -> Outcomes {
+  search = log.search else return Outcomes {}
+  is_member = match group {
+    :ranker(device, ranker) => search.device == device and search.ranker == ranker
+    :query(query) => search.query == query
+  }
+
+  if is_member { part_of(log) } else { Outcomes {} }
+}
+
+pub spec fn has_moved(
+  after: Outcomes?,
+  before: Outcomes?,
+  group: Group,
+  was: SearchLog,
+  now: SearchLog,
+) -> Bool {
+  (first, last) = (before else Outcomes {}, after else Outcomes {})
+  (removed, added) = (part_in(group, was), part_in(group, now))
+  (after is none) == (before is none and added == removed)
+    and last.searches == first.searches - removed.searches + added.searches
+    and last.nothing_displayed
+      == first.nothing_displayed - removed.nothing_displayed + added.nothing_displayed
+    and last.with_click == first.with_click - removed.with_click + added.with_click
+    and last.with_booking == first.with_booking - removed.with_booking + added.with_booking
+    and last.dead_ends == first.dead_ends - removed.dead_ends + added.dead_ends
+}

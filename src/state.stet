@@ -3,6 +3,7 @@ import server/saved_state { Tx }
 import server/store
 import ./join { Counts, SearchLog }
 import ./outcomes { Outcomes }
+import ./recount
 import ./searches { Id }
 import ./tallies { Tallies, count_change }
 
@@ -18,22 +19,19 @@ pub State is store.Tables
 
 pub const database = saved_state.Database<State>.new()
 
+pub proof fn a_new_state_adds_up() { claim recount.agrees_with(State {}) }
+
 // This is the only way to edit the State, so the totals always follow the logs.
 pub fn State.save(edit self, id: Id, log: SearchLog) {
   proved require log.extends(@logs.row(id) else SearchLog {})
+  claim if recount.agrees_with(old self) { recount.agrees_with(self) }
 
   was = @logs.get(id) else SearchLog {}
   if log == was { return }
   @logs.put(id, log)
   count_change(edit @tallies, was, log)
-
-  search = log.search else return
-  (before, after) = (outcomes.of_log(was), outcomes.of_log(log))
-  if before == after { return }
-  ranker = (search.device, search.ranker)
-  @by_ranker.put(ranker, (@by_ranker.get(ranker) else Outcomes {}).replacing(before, after))
-  query = search.query
-  @by_query.put(query, (@by_query.get(query) else Outcomes {}).replacing(before, after))
+  outcomes.count_change(edit @by_ranker, edit @by_query, was, log)
+  proof recount.follows_a_save(old self, self, id, was, log)
 }
 
 pub State is saved_state.Stored {
@@ -52,6 +50,11 @@ pub State is saved_state.Stored {
       and tallies_follow(before, after, it => it.bookings)
 
     tx.guard_rule("the tallies move by as much as the logs", adds_up)
+
+    // Every total is just what the saved searches add up to. Only tests skip this.
+    if not tx.skips_proof {
+      proved require if recount.agrees_with(before) { recount.agrees_with(after) }
+    }
   }
 }
 

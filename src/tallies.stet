@@ -42,7 +42,14 @@ pub spec fn part_in(key: Key, log: SearchLog) -> Counts {
   if is_here { log.counts_for(listing) } else { Counts {} }
 }
 
-spec fn has_moved(
+pub proof fn part_only_grows(key: Key, was: SearchLog, now: SearchLog) {
+  require now.extends(was)
+
+  claim part_in(key, was).shown <= part_in(key, now).shown
+  claim if part_in(key, was) != part_in(key, now) { part_in(key, now).shown == 1 }
+}
+
+pub spec fn has_moved(
   after: Tallies,
   before: Tallies,
   key: Key,
@@ -51,7 +58,8 @@ spec fn has_moved(
 ) -> Bool {
   (first, last) = (before.row(key) else Counts {}, after.row(key) else Counts {})
   (removed, added) = (part_in(key, was), part_in(key, now))
-  last.shown == first.shown - removed.shown + added.shown
+  (after.row(key) is none) == (before.row(key) is none and added == removed)
+    and last.shown == first.shown - removed.shown + added.shown
     and last.clicks == first.clicks - removed.clicks + added.clicks
     and last.bookings == first.bookings - removed.bookings + added.bookings
 }
