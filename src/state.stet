@@ -1,11 +1,12 @@
 // The stored data, and the rules that every change to it follows.
 import server/saved_state { Tx }
 import server/store
-import ./join { Counts, SearchLog }
-import ./outcomes { Outcomes }
+import ./audit
+import ./join { SearchLog }
+import ./outcomes
 import ./recount
 import ./searches { Id }
-import ./tallies { Tallies, count_change }
+import ./tallies { Tallies }
 
 pub type State {
   // By search id. This only grows, so it's on disk.
@@ -29,7 +30,7 @@ pub fn State.save(edit self, id: Id, log: SearchLog) {
   was = @logs.get(id) else SearchLog {}
   if log == was { return }
   @logs.put(id, log)
-  count_change(edit @tallies, was, log)
+  tallies.count_change(edit @tallies, was, log)
   outcomes.count_change(edit @by_ranker, edit @by_query, was, log)
   proof recount.follows_a_save(old self, self, id, was, log)
 }
@@ -45,20 +46,15 @@ pub State is saved_state.Stored {
     kept_everything = tx.keeps_rule("nothing that was posted is lost or changed", only_grows)
     proved require kept_everything
 
-    adds_up = tallies_follow(before, after, it => it.shown)
-      and tallies_follow(before, after, it => it.clicks)
-      and tallies_follow(before, after, it => it.bookings)
-
-    tx.guard_rule("the tallies move by as much as the logs", adds_up)
+    tx.guard_rule("each tally follows its searches", audit.tallies_follow(before, after))
+    tx.guard_rule(
+      "each ranker and query follows its searches",
+      audit.outcomes_follow(before, after),
+    )
 
     // Every total is just what the saved searches add up to. Only tests skip this.
     if not tx.skips_proof {
       proved require if recount.agrees_with(before) { recount.agrees_with(after) }
     }
   }
-}
-
-fn tallies_follow(before: State, after: State, amount: fn(Counts) -> Int) -> Bool {
-  after.tallies.total_change(before.tallies, amount)
-    == after.logs.total_change(before.logs, log => amount(log.total()))
 }

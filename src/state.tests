@@ -1,11 +1,19 @@
 // Each test breaks a rule in `State.rules` on purpose, so that it's noticed if the rule is
 // weakened.
+import ./join { Counts }
+import ./outcomes { Outcomes }
 import ./searches { Search }
 
-fn is_allowed(before: State, after: State) -> Bool {
+fn refusal(before: State, after: State) -> Text? {
   var tx = saved_state.fake_tx("", Moment.epoch())
   saved_state.run_rules(before, after, edit tx)
-  tx.broken_rule is none
+  tx.broken_rule.map(it => "{it}")
+}
+
+fn is_allowed(before: State, after: State) -> Bool { refusal(before, after) is none }
+
+fn breaks(before: State, after: State, rule: Str) -> Bool {
+  refusal(before, after) is some(text) and text.contains(rule)
 }
 
 const search = Search {
@@ -37,7 +45,7 @@ test "nothing that was posted is lost or changed" {
     SearchLog { ..log, search: Search { ..search, ranker: "v2" } },
   )
 
-  expect not is_allowed(state_with(log), state_with(damaged))
+  expect breaks(state_with(log), state_with(damaged), "nothing that was posted is lost or changed")
 }
 
 test "the tallies move by as much as the logs" {
@@ -46,4 +54,73 @@ test "the tallies move by as much as the logs" {
   counts = each(Counts { shown: 1 }, Counts { clicks: 1 }, Counts { bookings: 1 })
   after.tallies.put(("mobile", "b", 2, "v1"), counts)
   expect not is_allowed(before, after)
+}
+
+// A state with one search, and the same state once its first listing has been clicked.
+fn before_and_after_a_click() -> (State, State) {
+  before = state_with(SearchLog { search })
+  var after = copy before
+  after.save("s1", SearchLog { search, clicked: Set.of(["a"]) })
+  expect is_allowed(before, after)
+  (before, after)
+}
+
+test "a click can't be dropped, or go to another device, listing, position or ranker" {
+  (before, clicked) = before_and_after_a_click()
+  var after = copy clicked
+  after.tallies.put(("mobile", "a", 1, "v1"), Counts { shown: 1 })
+  expect breaks(before, after, "each tally follows its searches")
+
+  elsewhere: List<tallies.Key> = [
+    ("desktop", "a", 1, "v1"),
+    ("mobile", "b", 1, "v1"),
+    ("mobile", "a", 2, "v1"),
+    ("mobile", "a", 1, "v2"),
+  ]
+
+  after.tallies.put(elsewhere[each(0..4)], Counts { clicks: 1 })
+  expect breaks(before, after, "each tally follows its searches")
+}
+
+test "each of a ranker's and a query's totals has to follow its searches" {
+  (before, clicked) = before_and_after_a_click()
+  right = Outcomes { searches: 1, with_click: 1 }
+  wrong = each(
+    Outcomes { searches: 1, dead_ends: 1 },
+    Outcomes { ..right, searches: 2 },
+    Outcomes { ..right, nothing_displayed: 1 },
+    Outcomes { ..right, with_click: 2 },
+    Outcomes { ..right, with_booking: 1 },
+    Outcomes { ..right, dead_ends: 1 },
+  )
+
+  var after = copy clicked
+  if each(true, false) {
+    after.by_ranker.put(("mobile", "v1"), wrong)
+  } else {
+    after.by_query.put("rome", wrong)
+  }
+
+  expect breaks(before, after, "each ranker and query follows its searches")
+}
+
+test "a search can't count for another ranker or query" {
+  var after = state_with(SearchLog { search })
+  ended = Outcomes { searches: 1, dead_ends: 1 }
+  if each(true, false) {
+    after.by_ranker.remove(("mobile", "v1"))
+    after.by_ranker.put(("mobile", "v2"), ended)
+  } else {
+    after.by_query.remove("rome")
+    after.by_query.put("oslo", ended)
+  }
+
+  expect breaks(State {}, after, "each ranker and query follows its searches")
+}
+
+test "one change may save several searches that share their totals" {
+  var after = state_with(SearchLog { search })
+  after.save("s2", SearchLog { search, booked: Set.of(["a", "b"]) })
+  after.save("s3", SearchLog { clicked: Set.of(["a"]) })
+  expect is_allowed(State {}, after)
 }

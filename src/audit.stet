@@ -1,0 +1,60 @@
+// Checks a change to the stored data as it's made: each total has to move by just what the changed
+// searches owe it. This reads only the rows that changed, and takes it that searches only grow.
+import ./join { Counts, SearchLog }
+import ./outcomes { Group, Outcomes }
+import ./state { State }
+import ./tallies { Key }
+
+pub fn tallies_follow(before: State, after: State) -> Bool {
+  var owed = Map<Key, Counts>()
+  _ = after.logs.all_changes(before.logs, (_, was, now) => {
+    log = now else return true
+    search = log.search else return true
+    for at, listing in search.results {
+      gained = log.counts_for(listing).minus(was?.counts_for(listing) else Counts {})
+      if gained == Counts {} { continue }
+      edit counts = owed.get_or_insert((search.device, listing, at + 1, search.ranker), Counts {})
+      counts = counts.plus(gained)
+    }
+
+    true
+  })
+
+  // A total's own change is taken off what it's owed.
+  _ = after.tallies.all_changes(before.tallies, (key, was, now) => {
+    edit left = owed.get_or_insert(key, Counts {})
+    left = left.plus(was else Counts {}).minus(now else Counts {})
+    true
+  })
+
+  owed.all((_, left) => left == Counts {})
+}
+
+pub fn outcomes_follow(before: State, after: State) -> Bool {
+  var owed = Map<Group, Outcomes>()
+  _ = after.logs.all_changes(before.logs, (_, was, now) => {
+    log = now else return true
+    search = log.search else return true
+    (first, last) = (was.map(it => outcomes.of_log(it)), outcomes.of_log(log))
+    move(edit owed, :ranker(search.device, search.ranker), first, last)
+    move(edit owed, :query(search.query), first, last)
+    true
+  })
+
+  _ = after.by_ranker.all_changes(before.by_ranker, ((device, ranker), was, now) => {
+    move(edit owed, :ranker(device, ranker), from: now, to: was)
+    true
+  })
+
+  _ = after.by_query.all_changes(before.by_query, (query, was, now) => {
+    move(edit owed, :query(query), from: now, to: was)
+    true
+  })
+
+  owed.all((_, left) => left == Outcomes {})
+}
+
+fn move(edit owed: Map<Group, Outcomes>, group: Group, from: Outcomes?, to: Outcomes?) {
+  edit left = owed.get_or_insert(group, Outcomes {})
+  left = left.replacing(from else Outcomes {}, to else Outcomes {})
+}
