@@ -71,19 +71,164 @@ pub data History { listing: Id, cells: List<Cell> }
 
 // Returns a history for each listing that was displayed on a device, under one ranker or any.
 pub fn histories(tallies: Tallies, device: Label, only_ranker: Label? = none) -> List<History> {
+  // A history has just the positions of its own listing's tallies, on this device.
+  claim come_from(result, tallies, device, only_ranker)
+
+  // Each of the chosen tallies is added once, to its own listing and position.
+  claim every figure: Figure {
+    in_histories(figure, result) == in_tallies(figure, tallies.contents(), device, only_ranker)
+  }
+
   var found = List<History>()
+  spec var unread = tallies.contents()
   for row in tallies.all().under(device) {
+    invariant every key: Key {
+      _rest.rows_left().get(key) == if key.0 == device { unread.get(key) } else { none }
+    }
+
+    invariant every key: Key {
+      if unread.has(key) { tallies.row(key) is not none }
+    }
+
+    invariant every figure: Figure {
+      in_histories(figure, found) + in_tallies(figure, unread, device, only_ranker)
+        == in_tallies(figure, tallies.contents(), device, only_ranker)
+    }
+
+    invariant come_from(found, tallies, device, only_ranker)
+
+    prove unread.get(row.key()) == row.value() and row.key().0 == device
+    proof take_one_tally(unread, row.key(), row.value(), device, only_ranker)
+    spec unread = unread.without(row.key())
+
     (_, listing, position, ranker) = row.key()
     if only_ranker is some(wanted) and ranker != wanted { continue }
-    if found.last()?.listing != listing { found.push(History { listing, cells: [] }) }
-    found[found.size - 1].add(position, row.value())
+    prove has_tally(tallies, device, listing, position, only_ranker)
+    add_cell(edit found, listing, position, row.value())
   }
 
   found
 }
 
+fn add_cell(edit found: List<History>, listing: Id, position: Position, counts: Counts) {
+  claim every history in found {
+    every cell in history.cells {
+      (history.listing == listing and cell.position == position) or any was in old found {
+        was.listing == history.listing and any it in was.cells { it.position == cell.position }
+      }
+    }
+  }
+
+  claim every figure: Figure {
+    in_histories(figure, found)
+      == in_histories(figure, old found) + figure.part_of(listing, position, counts)
+  }
+
+  if found.last()?.listing != listing { found.push(History { listing, cells: [] }) }
+  found[found.size - 1].add(position, counts)
+}
+
 fn History.add(edit self, position: Position, counts: Counts) {
+  claim @listing == old @listing
+  claim every cell in @cells {
+    cell.position == position or any it in old @cells { it.position == cell.position }
+  }
+
+  claim every figure: Figure {
+    in_history(figure, self)
+      == in_history(figure, old self) + figure.part_of(@listing, position, counts)
+  }
+
   if @cells.last()?.position != position { @cells.push(Cell { position, counts: Counts {} }) }
   edit cell = @cells[@cells.size - 1]
   cell.counts = cell.counts.plus(counts)
+}
+
+pub spec fn come_from(
+  all: [History],
+  tallies: Tallies,
+  device: Label,
+  only_ranker: Label?,
+) -> Bool {
+  every history in all {
+    every cell in history.cells {
+      has_tally(tallies, device, history.listing, cell.position, only_ranker)
+    }
+  }
+}
+
+spec fn is_chosen(key: Key, device: Label, only_ranker: Label?) -> Bool {
+  key.0 == device and (only_ranker is none or only_ranker == key.3)
+}
+
+spec fn has_tally(
+  tallies: Tallies,
+  device: Label,
+  listing: Id,
+  position: Position,
+  only_ranker: Label?,
+) -> Bool {
+  any key: Key {
+    tallies.row(key) is not none
+      and is_chosen(key, device, only_ranker)
+      and key.1 == listing
+      and key.2 == position
+  }
+}
+
+// One of a listing's three counts at one position.
+pub data Figure { listing: Id, position: Position, measure: Measure }
+pub type Measure = shown | clicks | bookings
+
+pub spec fn Figure.part_of(self, listing: Id, position: Position, counts: Counts) -> Int {
+  if listing != @listing or position != @position { return 0 }
+  match @measure {
+    :shown => counts.shown
+    :clicks => counts.clicks
+    :bookings => counts.bookings
+  }
+}
+
+spec fn in_tallies(
+  figure: Figure,
+  rows: SpecMap<Key, Counts>,
+  device: Label,
+  only_ranker: Label?,
+) -> Int {
+  rows.entry_list().sum(row => {
+    if is_chosen(row.key, device, only_ranker) {
+      figure.part_of(row.key.1, row.key.2, row.value)
+    } else {
+      0
+    }
+  })
+}
+
+spec fn in_histories(figure: Figure, all: [History]) -> Int {
+  all.sum(history => in_history(figure, history))
+}
+
+spec fn in_history(figure: Figure, history: History) -> Int {
+  history.cells.sum(cell => figure.part_of(history.listing, cell.position, cell.counts))
+}
+
+proof fn take_one_tally(
+  rows: SpecMap<Key, Counts>,
+  key: Key,
+  counts: Counts,
+  device: Label,
+  only_ranker: Label?,
+) {
+  require rows.get(key) == counts
+
+  claim every figure: Figure {
+    taken = if is_chosen(key, device, only_ranker) {
+      figure.part_of(key.1, key.2, counts)
+    } else {
+      0
+    }
+
+    in_tallies(figure, rows, device, only_ranker)
+      == in_tallies(figure, rows.without(key), device, only_ranker) + taken
+  }
 }
