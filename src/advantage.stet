@@ -3,7 +3,8 @@ import json { Json }
 import ./fit { Trial }
 import ./join { Counts }
 import ./links { slots }
-import ./tallies { History }
+import ./searches { Label }
+import ./tallies { History, Tallies }
 
 // What was seen at one position. A listing is shared if it was also displayed at another.
 pub data Evidence { counts: Counts = Counts {}, shared_listings: Int = 0 }
@@ -22,14 +23,38 @@ pub type Advantages {
   pub readonly estimates: List<Estimate>,
 }
 
+pub fn on_device(table: Tallies, device: Label) -> Advantages {
+  claim every island: Set<Int> {
+    if tallies.is_island(island, table, device) { result.keep_to(island) }
+  }
+
+  histories = tallies.histories(table, device)
+  prove every island: Set<Int> {
+    if tallies.is_island(island, table, device) { links.is_island(island, histories) }
+  }
+
+  estimate(histories)
+}
+
+// Whether no comparison is between one of these positions and one outside them. If there's only
+// one of them, it isn't even compared with itself.
+pub spec fn Advantages.keep_to(self, positions: Set<Int>) -> Bool {
+  every position, estimate in @estimates {
+    if estimate is :compared(found) {
+      positions.has(position) == positions.has(found.reference)
+        and not is_alone(position, positions)
+    }
+  }
+}
+
+pub spec fn is_alone(position: Int, positions: Set<Int>) -> Bool {
+  every other: Int { positions.has(other) == (other == position) }
+}
+
 pub fn estimate(histories: [History]) -> Advantages {
   // A position is never compared with one that no shared listings connect it to.
   claim every island: Set<Int> {
-    if links.is_island(island, histories) {
-      every position, estimate in result.estimates {
-        if estimate is :compared(found) { island.has(position) == island.has(found.reference) }
-      }
-    }
+    if links.is_island(island, histories) { result.keep_to(island) }
   }
 
   evidence = evidence_in(histories)
@@ -43,11 +68,21 @@ pub fn estimate(histories: [History]) -> Advantages {
       return Estimate.unknown(if is_shared { :too_few_clicks } else { :no_shared_listings })
     }
 
+    proof has_company(references, position)
     advantage = fitted[position] else return Estimate.unknown(:too_extreme)
     Estimate.compared(Comparison { reference, advantage })
   })
 
   Advantages { evidence, estimates }
+}
+
+proof fn has_company(references: [Size], position: Size) {
+  require position < references.size
+  require references.count(other => other == references[position]) >= 2
+
+  claim any other, reference in references {
+    other != position and reference == references[position]
+  }
 }
 
 fn evidence_in(histories: [History]) -> List<Evidence> {

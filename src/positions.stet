@@ -8,7 +8,7 @@ import ./figures { rounded }
 import ./join { Counts }
 import ./searches { Label, Position, max_results }
 import ./state { database }
-import ./tallies { History }
+import ./tallies { Tallies }
 
 pub fn add_routes(edit router: http.Router<Text>) { router.read("GET /positions", show) }
 
@@ -30,11 +30,29 @@ Row is Json { writes_null = true }
 data Report is Json { positions: List<Row> }
 
 fn show(_: Reader, request: Request, wanted: Wanted) -> Report {
-  database.read(request, state => report(tallies.histories(state.tallies, wanted.device)))
+  database.read(request, state => report(state.tallies, wanted.device))
 }
 
-fn report(histories: [History]) -> Report {
-  advantages = advantage.estimate(histories)
+fn report(table: Tallies, device: Label) -> Report {
+  // A position is never compared with one that this device's listings don't connect it to.
+  claim every island: Set<Int> {
+    if tallies.is_island(island, table, device) {
+      every it in result.positions {
+        if it.compared_with is some(other) {
+          island.has(it.position) == island.has(other)
+            and not advantage.is_alone(it.position, island)
+        }
+      }
+    }
+  }
+
+  // A row has an advantage just if it's compared, and otherwise says why not.
+  claim every it in result.positions {
+    (it.advantage is none) == (it.compared_with is none)
+      and (it.why_not is none) == (it.advantage is not none)
+  }
+
+  advantages = advantage.on_device(table, device)
   var positions = List<Row>()
   for position in 1..=max_results {
     evidence = advantages.evidence[position]

@@ -50,6 +50,21 @@ spec fn was_searched(logs: Logs, group: Group) -> Bool {
   }
 }
 
+// The reports' claims are about islands in the tallies. Any island in the saved searches is one.
+pub proof fn islands_carry_over(state: State, positions: Set<Int>, device: Label) {
+  require agrees_with(state)
+  require every a: Key {
+    every b: Key {
+      are_shown = was_displayed(state.logs, a) and was_displayed(state.logs, b)
+      if are_shown and a.0 == device and b.0 == device and a.1 == b.1 {
+        positions.has(a.2) == positions.has(b.2)
+      }
+    }
+  }
+
+  claim tallies.is_island(positions, state.tallies, device)
+}
+
 pub proof fn follows_a_save(before: State, after: State, id: Id, was: SearchLog, now: SearchLog) {
   require after.logs.differs_only_at(before.logs, id)
   require identical(before.logs.row(id) else SearchLog {}, was)

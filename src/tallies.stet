@@ -64,6 +64,19 @@ pub spec fn has_moved(
     and last.bookings == first.bookings - removed.bookings + added.bookings
 }
 
+// Whether no listing has a tally on this device both at one of these positions and at one outside
+// them. Two positions have no shared listings to connect them if some island has just one of them.
+pub spec fn is_island(positions: Set<Int>, tallies: Tallies, device: Label) -> Bool {
+  every a: Key {
+    every b: Key {
+      are_shown = tallies.row(a) is not none and tallies.row(b) is not none
+      if are_shown and a.0 == device and b.0 == device and a.1 == b.1 {
+        positions.has(a.2) == positions.has(b.2)
+      }
+    }
+  }
+}
+
 pub data Cell { position: Position, counts: Counts }
 
 // The positions where one listing was displayed, from the top down, each once.
@@ -157,11 +170,11 @@ pub spec fn come_from(
   }
 }
 
-spec fn is_chosen(key: Key, device: Label, only_ranker: Label?) -> Bool {
+pub spec fn is_chosen(key: Key, device: Label, only_ranker: Label?) -> Bool {
   key.0 == device and (only_ranker is none or only_ranker == key.3)
 }
 
-spec fn has_tally(
+pub spec fn has_tally(
   tallies: Tallies,
   device: Label,
   listing: Id,
