@@ -10,7 +10,7 @@ import ./join { Counts }
 import ./scale { Scale }
 import ./searches { Id, Label }
 import ./state { database }
-import ./tallies { History }
+import ./tallies { Cell, History, Tallies }
 
 pub fn add_routes(edit router: http.Router<Text>) { router.read("GET /appeal", show) }
 
@@ -40,19 +40,29 @@ data Report { baseline_position: Size?, total: Int, listings: List<Row> }
 Report is Json { writes_null = true }
 
 fn show(_: Reader, request: Request, wanted: Wanted) -> Report {
-  database.read(request, state => {
-    // The advantages come from every ranker, since listings mostly move when the ranker changes.
-    var histories = tallies.histories(state.tallies, wanted.device)
-    scale = Scale.of(advantage.estimate(histories))
-    if wanted.ranker is not none {
-      histories = tallies.histories(state.tallies, wanted.device, wanted.ranker)
-    }
-
-    report(histories, scale, wanted)
-  })
+  database.read(request, state => report(state.tallies, wanted))
 }
 
-fn report(histories: [History], scale: Scale, wanted: Wanted) -> Report {
+fn report(table: Tallies, wanted: Wanted) -> Report {
+  // An appeal is made from just that listing's showings on this device, at positions that shared
+  // listings connect to the baseline.
+  spec allowed = Scale.on_device(table, wanted.device)
+  claim allowed.is_connected(table, wanted.device)
+  claim result.is_made_from(tallies.histories(table, wanted.device, wanted.ranker), allowed)
+
+  // The advantages come from every ranker, since listings mostly move when the ranker changes.
+  var histories = tallies.histories(table, wanted.device)
+  scale = Scale.of(advantage.estimate(histories))
+  if wanted.ranker is not none {
+    histories = tallies.histories(table, wanted.device, wanted.ranker)
+  }
+
+  ranked(histories, scale, wanted)
+}
+
+fn ranked(histories: [History], scale: Scale, wanted: Wanted) -> Report {
+  claim result.is_made_from(histories, scale)
+
   var rows = List<Row>()
   for history in histories {
     if wanted.listing is some(listing) and listing != history.listing { continue }
@@ -67,9 +77,18 @@ fn report(histories: [History], scale: Scale, wanted: Wanted) -> Report {
 }
 
 fn row(history: History, scale: Scale) -> Row {
+  claim result.is_made_from(history, scale)
+
   // The exposure is how many showings at the baseline those on the scale are worth.
   var all = Counts {}, on_scale = Counts {}, exposure = 0.0
-  for cell in history.cells {
+  for at, cell in history.cells {
+    spec used = history.cells[..at].filter(it => scale.has(it.position))
+
+    invariant on_scale.shown == used.sum(it => it.counts.shown)
+    invariant on_scale.clicks == used.sum(it => it.counts.clicks)
+    invariant on_scale.bookings == used.sum(it => it.counts.bookings)
+    invariant identical(exposure, exposure_of(used, scale))
+
     all = all.plus(cell.counts)
     weight = scale.advantages[cell.position] else continue
     on_scale = on_scale.plus(cell.counts)
@@ -86,4 +105,30 @@ fn row(history: History, scale: Scale) -> Row {
     appeal: ratio(F64(on_scale.clicks), exposure),
     booking_appeal: ratio(F64(on_scale.bookings), exposure),
   }
+}
+
+spec fn Report.is_made_from(self, histories: [History], scale: Scale) -> Bool {
+  @baseline_position == scale.baseline and every it in @listings {
+    any history in histories { it.is_made_from(history, scale) }
+  }
+}
+
+spec fn Row.is_made_from(self, history: History, scale: Scale) -> Bool {
+  used = history.cells.filter(it => scale.has(it.position))
+  exposure = exposure_of(used, scale)
+  @listing == history.listing
+    and @adjusted_shown == used.sum(it => it.counts.shown)
+    and is_rate(@appeal, used.sum(it => it.counts.clicks), exposure)
+    and is_rate(@booking_appeal, used.sum(it => it.counts.bookings), exposure)
+    and (not used.is_empty() or (@appeal is none and @booking_appeal is none))
+}
+
+spec fn is_rate(rate: F64?, count: Int, exposure: F64) -> Bool {
+  Int.min_value() <= count <= Int.max_value() and identical(rate, ratio(F64(count), exposure))
+}
+
+spec fn exposure_of(cells: [Cell], scale: Scale) -> F64 {
+  last = cells.last() else return 0.0
+  advantage = if scale.advantages.get(last.position) is some(some(found)) { found } else { 0.0 }
+  exposure_of(cells[..cells.size - 1], scale) + F64(last.counts.shown) * advantage
 }

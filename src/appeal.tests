@@ -4,7 +4,7 @@ import ./scenes { book, post_swap_experiment, post_traffic, reader, with_server 
 
 fn report_on(histories: [History]) -> Report {
   wanted = Wanted { device: "mobile", ranker: none, listing: none }
-  report(histories, Scale.of(advantage.estimate(histories)), wanted)
+  ranked(histories, Scale.of(advantage.estimate(histories)), wanted)
 }
 
 test "the scale is the group with the most clicks, and showings outside it aren't adjusted" {

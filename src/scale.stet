@@ -2,12 +2,35 @@
 // groups can't be added or ranked together, since that would compare their positions.
 import ./advantage { Advantages }
 import ./links { slots }
+import ./searches { Label }
+import ./tallies { Tallies }
 
 pub type Scale {
   // The group's top position. It's none if no two positions can be compared.
   pub readonly baseline: Size?,
   // By position, its advantage over the baseline, or none if it's outside the group.
   pub readonly advantages: List<F64?>,
+}
+
+pub spec fn Scale.has(self, position: Int) -> Bool { @advantages.get(position) is some(some(_)) }
+
+// Whether this device's shared listings connect each position on the scale to the baseline.
+pub spec fn Scale.is_connected(self, table: Tallies, device: Label) -> Bool {
+  every island: Set<Int> {
+    if tallies.is_island(island, table, device) {
+      every position: Int {
+        if @has(position) {
+          @baseline is some(top) and island.has(position) == island.has(top)
+        }
+      }
+    }
+  }
+}
+
+pub fn Scale.on_device(table: Tallies, device: Label) -> Scale {
+  claim result.is_connected(table, device)
+
+  Scale.of(advantage.on_device(table, device))
 }
 
 // Takes the group that has the most clicks, or the higher one if two tie. That isn't always
