@@ -5,15 +5,14 @@
 import json { Json }
 import server/http { Request }
 import server/verbs { Verbs }
-import ./advantage
 import ./callers { Reader }
 import ./figures { ratio }
 import ./join { Counts }
 import ./outcomes { Outcomes }
 import ./scale { Scale }
-import ./searches { Label }
+import ./searches { Label, Position }
 import ./state { State, database }
-import ./tallies
+import ./tallies { Key, Tallies }
 
 pub fn add_routes(edit router: http.Router<Text>) { router.read("GET /quality", show) }
 
@@ -39,22 +38,30 @@ Row is Json { writes_null = true }
 data Report is Json { rankers: List<Row> }
 
 fn show(_: Reader, request: Request, wanted: Wanted) -> Report {
-  database.read(request, state => {
-    chosen = state.by_ranker.all().keys().filter(((device, ranker)) => {
-      (wanted.device else device) == device and (wanted.ranker else ranker) == ranker
-    })
+  database.read(request, state => report(state, wanted))
+}
 
-    var rankers = List<Row>()
-    for device, keys in chosen.group_by(key => key.0) {
-      rankers.append(rows_for(state, device, keys.map(key => key.1)))
-    }
+fn report(state: State, wanted: Wanted) -> Report {
+  // A row adjusts just its own clicks, at positions that its device's listings connect to the
+  // baseline.
+  claim every it in result.rankers { it.is_made_from(state.tallies) }
 
-    Report { rankers }
+  chosen = state.by_ranker.all().keys().filter(((device, ranker)) => {
+    (wanted.device else device) == device and (wanted.ranker else ranker) == ranker
   })
+
+  var rankers = List<Row>()
+  for device, keys in chosen.group_by(key => key.0) {
+    rankers.append(rows_for(state, device, keys.map(key => key.1)))
+  }
+
+  Report { rankers }
 }
 
 fn rows_for(state: State, device: Label, rankers: [Label]) -> List<Row> {
-  scale = Scale.of(advantage.estimate(tallies.histories(state.tallies, device)))
+  claim every it in result { it.is_made_from(state.tallies) }
+
+  scale = Scale.on_device(state.tallies, device)
   sums = sums_by_ranker(state.tallies, device, scale)
   rankers.map(ranker => {
     ended = state.by_ranker.get((device, ranker)) else panic("the ranker came from this table")
@@ -71,19 +78,56 @@ type Sums {
   gain: F64 = 0.0,
 }
 
-fn sums_by_ranker(table: tallies.Tallies, device: Label, scale: Scale) -> Map<Text, Sums> {
-  var found = Map<Text, Sums>()
-  for tally in table.all().under(device) {
-    (_, _, position, ranker) = tally.key()
-    counts = tally.value()
-    edit sums = found.get_or_insert(ranker, Sums {})
-    sums.all = sums.all.plus(counts)
+fn Sums.add(edit self, position: Position, counts: Counts, scale: Scale) {
+  // A position that's off the scale adds nothing to any adjusted figure.
+  claim if not scale.has(position) { identical(self, Sums { ..old self, all: @all }) }
 
-    weight = F64(counts.clicks) / (scale.advantages[position] else continue)
-    sums.on_scale = sums.on_scale.plus(counts)
-    sums.weight += weight
-    sums.weighted_position += weight * F64(position)
-    sums.gain += weight / F64(position + 1).log2()
+  @all = @all.plus(counts)
+
+  weight = F64(counts.clicks) / (scale.advantages[position] else return)
+  @on_scale = @on_scale.plus(counts)
+  @weight += weight
+  @weighted_position += weight * F64(position)
+  @gain += weight / F64(position + 1).log2()
+}
+
+fn sums_by_ranker(table: Tallies, device: Label, scale: Scale) -> Map<Text, Sums> {
+  claim every ranker: Label {
+    (result.get(ranker) else Sums {}).on_scale.clicks
+      == clicks_used(table.contents(), device, ranker, scale)
+  }
+
+  claim every ranker: Label {
+    has_tally_to_use(table, device, ranker, scale)
+      or (result.get(ranker) else Sums {}).is_unadjusted()
+  }
+
+  var found = Map<Text, Sums>()
+  spec var unread = table.contents()
+  for tally in table.all().under(device) {
+    invariant every key: Key {
+      _rest.rows_left().get(key) == if key.0 == device { unread.get(key) } else { none }
+    }
+
+    invariant every key: Key {
+      if unread.has(key) { table.row(key) is not none }
+    }
+
+    invariant every name: Label {
+      (found.get(name) else Sums {}).on_scale.clicks + clicks_used(unread, device, name, scale)
+        == clicks_used(table.contents(), device, name, scale)
+    }
+
+    invariant every name: Label {
+      has_tally_to_use(table, device, name, scale) or (found.get(name) else Sums {}).is_unadjusted()
+    }
+
+    (_, _, position, ranker) = tally.key()
+    found.get_or_insert(ranker, Sums {}).add(position, tally.value(), scale)
+
+    prove unread.get(tally.key()) == tally.value() and tally.key().0 == device
+    proof take_one_tally(unread, tally.key(), tally.value(), device, scale)
+    spec unread = unread.without(tally.key())
   }
 
   found
@@ -105,5 +149,49 @@ fn row(device: Label, ranker: Label, ended: Outcomes, sums: Sums, scale: Scale) 
     adjusted_clicks: sums.on_scale.clicks,
     adjusted_dcg: if sums.on_scale.shown > 0 { ratio(sums.gain, displayed) } else { none },
     adjusted_mean_position: ratio(sums.weighted_position, sums.weight),
+  }
+}
+
+spec fn Row.is_made_from(self, table: Tallies) -> Bool {
+  any scale: Scale { scale.is_connected(table, @device) and @is_on(scale, table) }
+}
+
+spec fn Row.is_on(self, scale: Scale, table: Tallies) -> Bool {
+  has_figure = @adjusted_dcg is not none or @adjusted_mean_position is not none
+  @baseline_position == scale.baseline
+    and @adjusted_clicks == clicks_used(table.contents(), @device, @ranker, scale)
+    and (not has_figure or has_tally_to_use(table, @device, @ranker, scale))
+}
+
+spec fn Sums.is_unadjusted(self) -> Bool { @on_scale.shown == 0 and @weight == 0.0 }
+
+spec fn is_used(key: Key, device: Label, ranker: Label, scale: Scale) -> Bool {
+  key.0 == device and key.3 == ranker and scale.has(key.2)
+}
+
+spec fn has_tally_to_use(table: Tallies, device: Label, ranker: Label, scale: Scale) -> Bool {
+  any key: Key {
+    table.row(key) is not none and is_used(key, device, ranker, scale)
+  }
+}
+
+spec fn clicks_used(rows: SpecMap<Key, Counts>, device: Label, ranker: Label, scale: Scale) -> Int {
+  rows.entry_list()
+    .sum(it => if is_used(it.key, device, ranker, scale) { it.value.clicks } else { 0 })
+}
+
+proof fn take_one_tally(
+  rows: SpecMap<Key, Counts>,
+  key: Key,
+  counts: Counts,
+  device: Label,
+  scale: Scale,
+) {
+  require rows.get(key) == counts
+
+  claim every ranker: Label {
+    taken = if is_used(key, device, ranker, scale) { counts.clicks } else { 0 }
+    clicks_used(rows, device, ranker, scale)
+      == clicks_used(rows.without(key), device, ranker, scale) + taken
   }
 }
