@@ -6,7 +6,8 @@ import server/http { Request, Response }
 import server/rules
 import server/verbs { Verbs }
 import ./callers { Site }
-import ./join { Action, SearchLog }
+import ./join { Action }
+import ./posts { Post }
 import ./searches { Id, Label, Ranking, Search }
 import ./state { database }
 
@@ -56,13 +57,10 @@ expect query_key("  Hotels \t in  ZÜRICH ") == "hotels in zürich"
 data Saved is Json { id: Id }
 
 fn post_search(site: Site, request: Request, posted: PostedSearch) -> Response {
-  search = posted.search()
+  post = Post.search(posted.id, posted.search())
   database.write(request, author(site), (state, _) => {
-    var log = state.logs.get(posted.id) else SearchLog {}
-    is_new = log.search is none
-    log.add_search(search) catch refusal { fail error_for(refusal) }
-    state.save(posted.id, log)
-    http.json_of(if is_new { 201 } else { 200 }, Saved { id: posted.id })
+    recorded = state.record(post) catch refusal { fail error_for(refusal) }
+    http.json_of(if recorded.is_new { 201 } else { 200 }, Saved { id: posted.id })
   })
 }
 
@@ -78,11 +76,11 @@ fn post_booking(site: Site, request: Request, posted: PostedAction) -> Response 
 }
 
 fn post_action(site: Site, request: Request, action: Action, posted: PostedAction) -> Response {
+  post = Post.action(posted.search, action, posted.listing)
   database.write(request, author(site), (state, _) => {
-    var log = state.logs.get(posted.search) else SearchLog {}
-    is_new = log.add_action(action, posted.listing) catch refusal { fail error_for(refusal) }
-    state.save(posted.search, log)
-    http.json_of(if is_new { 201 } else { 200 }, Outcome { status: log.status_of(posted.listing) })
+    recorded = state.record(post) catch refusal { fail error_for(refusal) }
+    status = recorded.log.status_of(posted.listing)
+    http.json_of(if recorded.is_new { 201 } else { 200 }, Outcome { status })
   })
 }
 

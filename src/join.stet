@@ -37,6 +37,7 @@ pub fn SearchLog.add_search(edit self, posted: Search) {
 pub fn SearchLog.add_action(edit self, action: Action, listing: Id) -> Bool {
   // It's never refused for a listing that was shown, or while there's room.
   claim if @shows(listing) or (old @clicked.size < 2000 and old @booked.size < 2000) { succeeds }
+  claim fails == (old self).is_over_quota(action, listing)
   claim if succeeds { result == not (old self).has_action(action, listing) }
 
   // Just this action is recorded, so a repeat changes nothing.
@@ -62,8 +63,13 @@ pub fn SearchLog.add_action(edit self, action: Action, listing: Id) -> Bool {
   true
 }
 
-spec fn SearchLog.has_action(self, action: Action, listing: Id) -> Bool {
+pub spec fn SearchLog.has_action(self, action: Action, listing: Id) -> Bool {
   if action is :click { @clicked.has(listing) } else { @booked.has(listing) }
+}
+
+pub spec fn SearchLog.is_over_quota(self, action: Action, listing: Id) -> Bool {
+  acted_on = if action is :click { @clicked.size } else { @booked.size }
+  acted_on >= 2000 and not @shows(listing) and not @has_action(action, listing)
 }
 
 fn SearchLog.shows(self, listing: Id) -> Bool {
@@ -75,6 +81,8 @@ pub type Status = counted | awaiting_search | not_shown
 pub Status is Json
 
 pub fn SearchLog.status_of(self, listing: Id) -> Status {
+  claim (result is :counted) == (@counts_for(listing).shown == 1)
+
   if @search is none { :awaiting_search } else if @shows(listing) { :counted } else { :not_shown }
 }
 

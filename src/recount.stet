@@ -151,3 +151,109 @@ proof fn total_follows(
   prove was_searched(after, group)
     == (was_searched(before, group) or outcomes.part_in(group, now).searches > 0)
 }
+
+pub spec fn are_alike(a: Logs, b: Logs) -> Bool {
+  every id: Id {
+    (a.row(id) else SearchLog {}) == (b.row(id) else SearchLog {})
+  }
+}
+
+pub spec fn have_the_same_totals(a: State, b: State) -> Bool {
+  (every key: Key { a.tallies.row(key) == b.tallies.row(key) })
+    and (every key: (Label, Label) { a.by_ranker.row(key) == b.by_ranker.row(key) })
+    and (every query: Text { a.by_query.row(query) == b.by_query.row(query) })
+}
+
+pub proof fn logs_decide_totals(a: State, b: State) {
+  require agrees_with(a), agrees_with(b), are_alike(a.logs, b.logs)
+
+  claim have_the_same_totals(a, b)
+
+  prove every key: Key { a.tallies.row(key) == b.tallies.row(key) } by {
+    same_tally(a.logs, b.logs, a.tallies.row(key), b.tallies.row(key), key)
+  }
+
+  prove every key: (Label, Label) { a.by_ranker.row(key) == b.by_ranker.row(key) } by {
+    same_total(a.logs, b.logs, a.by_ranker.row(key), b.by_ranker.row(key), :ranker(key.0, key.1))
+  }
+
+  prove every query: Text { a.by_query.row(query) == b.by_query.row(query) } by {
+    same_total(a.logs, b.logs, a.by_query.row(query), b.by_query.row(query), :query(query))
+  }
+}
+
+proof fn same_tally(a: Logs, b: Logs, row_a: Counts?, row_b: Counts?, key: Key) {
+  require are_alike(a, b), is_tally(row_a, a, key), is_tally(row_b, b, key)
+
+  claim row_a == row_b
+
+  prove every id: Id {
+    tallies.part_in(key, a.row(id) else SearchLog {})
+      == tallies.part_in(key, b.row(id) else SearchLog {})
+  }
+
+  prove was_displayed(a, key) == was_displayed(b, key)
+
+  same_sum(a, b, log => tallies.part_in(key, log).shown)
+  same_sum(a, b, log => tallies.part_in(key, log).clicks)
+  same_sum(a, b, log => tallies.part_in(key, log).bookings)
+}
+
+proof fn same_total(a: Logs, b: Logs, row_a: Outcomes?, row_b: Outcomes?, group: Group) {
+  require are_alike(a, b), is_total(row_a, a, group), is_total(row_b, b, group)
+
+  claim row_a == row_b
+
+  prove every id: Id {
+    outcomes.part_in(group, a.row(id) else SearchLog {})
+      == outcomes.part_in(group, b.row(id) else SearchLog {})
+  }
+
+  prove was_searched(a, group) == was_searched(b, group)
+
+  same_sum(a, b, log => outcomes.part_in(group, log).searches)
+  same_sum(a, b, log => outcomes.part_in(group, log).nothing_displayed)
+  same_sum(a, b, log => outcomes.part_in(group, log).with_click)
+  same_sum(a, b, log => outcomes.part_in(group, log).with_booking)
+  same_sum(a, b, log => outcomes.part_in(group, log).dead_ends)
+}
+
+proof fn same_sum(a: Logs, b: Logs, amount: pure fn(SearchLog) -> Int) {
+  require every id: Id { amount_of(a.row(id), amount) == amount_of(b.row(id), amount) }
+
+  claim a.sum(amount) == b.sum(amount) by {
+    unfold a.sum(amount)
+    unfold b.sum(amount)
+  }
+
+  same_sum_of_rows(a.contents(), b.contents(), amount)
+}
+
+spec fn amount_of(row: SearchLog?, amount: pure fn(SearchLog) -> Int) -> Int {
+  if row is some(log) { amount(log) } else { 0 }
+}
+
+spec fn sum_of(rows: SpecMap<Id, SearchLog>, amount: pure fn(SearchLog) -> Int) -> Int {
+  rows.entry_list().sum(row => amount(row.value))
+}
+
+proof fn same_sum_of_rows(
+  a: SpecMap<Id, SearchLog>,
+  b: SpecMap<Id, SearchLog>,
+  amount: pure fn(SearchLog) -> Int,
+) {
+  require every id: Id { amount_of(a.get(id), amount) == amount_of(b.get(id), amount) }
+  decreases a.size() + b.size()
+
+  claim sum_of(a, amount) == sum_of(b, amount)
+
+  if a.size() + b.size() == 0 { return }
+  id = if a.size() > 0 { a.entry_list()[0].key } else { b.entry_list()[0].key }
+  take_one_log(a, id, amount)
+  take_one_log(b, id, amount)
+  same_sum_of_rows(a.without(id), b.without(id), amount)
+}
+
+proof fn take_one_log(rows: SpecMap<Id, SearchLog>, id: Id, amount: pure fn(SearchLog) -> Int) {
+  claim sum_of(rows, amount) == sum_of(rows.without(id), amount) + amount_of(rows.get(id), amount)
+}

@@ -4,6 +4,7 @@ import server/store
 import ./audit
 import ./join { SearchLog }
 import ./outcomes
+import ./posts { Post }
 import ./recount
 import ./searches { Id }
 import ./tallies { Tallies }
@@ -20,12 +21,37 @@ pub State is store.Tables
 
 pub const database = saved_state.Database<State>.new()
 
-pub proof fn a_new_state_adds_up() { claim recount.agrees_with(State {}) }
+pub proof fn a_new_state_adds_up() {
+  claim recount.agrees_with(State {})
+  claim posts.make_up([], State {})
+}
+
+pub data Recorded { is_new: Bool, log: SearchLog }
 
 // This is the only way to edit the State, so the totals always follow the logs.
-pub fn State.save(edit self, id: Id, log: SearchLog) {
+pub fn State.record(edit self, post: Post) -> Recorded {
+  // A post is only refused for contradicting its search, or for the quota. Then nothing changes.
+  claim fails == post.is_refused_by((old @logs).row(post.search_id()) else SearchLog {})
+  claim if fails { identical(self, old self) }
+  claim every earlier: List<Post> {
+    if succeeds and posts.make_up(earlier, old self) { posts.make_up(earlier + [post], self) }
+  }
+
+  id = post.search_id()
+  var log = @logs.get(id) else SearchLog {}
+  is_new = post.add_to(edit log)
+  @save(id, log)
+  proof posts.follow_a_save(old self, self, post, log)
+  Recorded { is_new, log }
+}
+
+fn State.save(edit self, id: Id, log: SearchLog) {
   proved require log.extends(@logs.row(id) else SearchLog {})
   claim if recount.agrees_with(old self) { recount.agrees_with(self) }
+  claim (@logs.row(id) else SearchLog {}) == log
+  claim every other: Id {
+    other == id or identical(@logs.row(other), (old @logs).row(other))
+  }
 
   was = @logs.get(id) else SearchLog {}
   if log == was { return }

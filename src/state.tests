@@ -1,6 +1,6 @@
-// Each test breaks a rule in `State.rules` on purpose, so that it's noticed if the rule is
+// Most of these tests break a rule in `State.rules` on purpose, so that it's noticed if the rule is
 // weakened.
-import ./join { Counts }
+import ./join { Action, Counts }
 import ./outcomes { Outcomes }
 import ./searches { Search }
 
@@ -123,4 +123,48 @@ test "one change may save several searches that share their totals" {
   after.save("s2", SearchLog { search, booked: Set.of(["a", "b"]) })
   after.save("s3", SearchLog { clicked: Set.of(["a"]) })
   expect is_allowed(State {}, after)
+}
+
+fn strays(count: Size) -> Set<Id> { Set.of(List<Id>.filled_by(count, n => "stray-{n}")) }
+
+type Listing = a | b | y | z
+type Step = show | act(Action, Listing)
+
+// Only "a" is displayed. A stray can take the last place in the quota before its search arrives.
+test "at the quota, a refused post changes nothing, and counts if it's sent again" (
+  steps: [Step; 8],
+) {
+  var state = state_with(SearchLog { clicked: strays(1999), booked: strays(1998) })
+  var accepted = List<Step>()
+  for step in steps[..] + [Step.show] + steps[..] {
+    (post, is_refused) = match step {
+      :show => (Post.search("s1", search), false)
+      :act(action, listing) => {
+        room = if action is :click { 1 } else { 2 }
+        is_full = accepted.count(it => it is :act(other, _) and other == action) >= room
+        is_shown = listing is :a and accepted.has(:show)
+        (
+          Post.action("s1", action, listing.name),
+          is_full and not is_shown and not accepted.has(step),
+        )
+      }
+    }
+
+    if is_refused {
+      expect state.record(post) fails :over_quota
+    } else {
+      expect state.record(post).is_new == not accepted.has(step)
+      accepted.push_unique(step)
+    }
+
+    counts = Counts {
+      shown: 1,
+      clicks: accepted.count(it => it == :act(:click, :a)),
+      bookings: accepted.count(it => it == :act(:booking, :a)),
+    }
+
+    expect state.tallies.all().values() == List.filled(accepted.count(it => it is :show), counts)
+  }
+
+  expect steps.all(step => step is not :act(_, :a) or accepted.has(step))
 }

@@ -1,0 +1,166 @@
+// What the site posts, and the proof that the order of the posts that are accepted doesn't matter.
+// `State.record` keeps the logs equal to the set of those posts, and the logs decide the totals.
+import ./join { Action, SearchLog }
+import ./recount
+import ./searches { Id, Search }
+import ./state { State }
+
+// Each begins with the search's id.
+pub type Post = search(Id, Search) | action(Id, Action, Id)
+
+pub fn Post.search_id(self) -> Id {
+  match self {
+    :search(id, _) | :action(id, _, _) => id
+  }
+}
+
+// Returns false if the log already had this search, or this action.
+pub fn Post.add_to(self, edit log: SearchLog) -> Bool {
+  claim fails == @is_refused_by(old log)
+  claim log.extends(old log)
+  claim every earlier: List<Post> {
+    if succeeds and make_up_log(earlier, @search_id(), old log) {
+      make_up_log(earlier + [self], @search_id(), log)
+    }
+  }
+
+  match self {
+    :search(_, search) => {
+      is_new = log.search is none
+      log.add_search(search)
+      is_new
+    }
+    :action(_, action, listing) => log.add_action(action, listing)
+  }
+}
+
+pub spec fn Post.is_refused_by(self, log: SearchLog) -> Bool {
+  match self {
+    :search(_, search) => log.search is some(kept) and kept.merged(search) is none
+    :action(_, action, listing) => log.is_over_quota(action, listing)
+  }
+}
+
+// Whether the saved logs have all that these posts said, and nothing else.
+pub spec fn make_up(posts: [Post], state: State) -> Bool {
+  every id: Id { make_up_log(posts, id, state.logs.row(id) else SearchLog {}) }
+}
+
+pub spec fn make_up_log(posts: [Post], id: Id, log: SearchLog) -> Bool {
+  has_the_actions = every action: Action {
+    every listing: Id {
+      log.has_action(action, listing) == posts.has(:action(id, action, listing))
+    }
+  }
+
+  has_each_search = every post in posts {
+    if post is :search(of, posted) and of == id {
+      log.search is some(kept) and kept.extends(posted)
+    }
+  }
+
+  kept = log.search else return has_the_actions and has_each_search
+  has_posted_results = any post in posts {
+    post is :search(of, posted) and of == id and posted.results == kept.results
+  }
+
+  shows_no_more = every listing in kept.displayed {
+    any post in posts {
+      post is :search(of, posted) and of == id and posted.displayed.has(listing)
+    }
+  }
+
+  has_the_actions and has_each_search and has_posted_results and shows_no_more
+}
+
+// Two servers that accepted the same posts, in any order and with any repeats, have the same logs
+// and the same totals.
+pub proof fn order_is_ignored(a: State, posts_a: [Post], b: State, posts_b: [Post]) {
+  require recount.agrees_with(a), make_up(posts_a, a)
+  require recount.agrees_with(b), make_up(posts_b, b)
+  require are_among(posts_a, posts_b), are_among(posts_b, posts_a)
+
+  claim recount.are_alike(a.logs, b.logs)
+  claim recount.have_the_same_totals(a, b)
+
+  prove every id: Id {
+    (a.logs.row(id) else SearchLog {}) == (b.logs.row(id) else SearchLog {})
+  } by {
+    make_up_one_log(
+      posts_a,
+      posts_b,
+      id,
+      a.logs.row(id) else SearchLog {},
+      b.logs.row(id) else SearchLog {},
+    )
+  }
+
+  recount.logs_decide_totals(a, b)
+}
+
+pub spec fn are_among(posts: [Post], others: [Post]) -> Bool {
+  every post in posts { others.has(post) }
+}
+
+proof fn make_up_one_log(posts_a: [Post], posts_b: [Post], id: Id, a: SearchLog, b: SearchLog) {
+  require make_up_log(posts_a, id, a), make_up_log(posts_b, id, b)
+  require are_among(posts_a, posts_b), are_among(posts_b, posts_a)
+
+  claim a == b
+
+  prove every listing: Id {
+    a.has_action(:click, listing) == b.has_action(:click, listing)
+  }
+
+  prove every listing: Id {
+    a.has_action(:booking, listing) == b.has_action(:booking, listing)
+  }
+
+  prove a.clicked == b.clicked and a.booked == b.booked
+  prove (a.search is none) == (b.search is none)
+
+  if a.search is some(first) and b.search is some(second) {
+    prove first.results == second.results
+    prove every listing: Id {
+      first.displayed.has(listing) == second.displayed.has(listing)
+    }
+
+    prove first.displayed == second.displayed
+  }
+}
+
+pub proof fn follow_a_save(before: State, after: State, post: Post, log: SearchLog) {
+  spec id = post.search_id()
+
+  require (after.logs.row(id) else SearchLog {}) == log
+  require every other: Id {
+    other == id or identical(after.logs.row(other), before.logs.row(other))
+  }
+
+  claim every earlier: List<Post> {
+    if make_up(earlier, before) and make_up_log(earlier + [post], id, log) {
+      make_up(earlier + [post], after)
+    }
+  } by {
+    make_up_an_equal_log(earlier + [post], id, log, after.logs.row(id) else SearchLog {})
+    prove every other: Id {
+      if other != id {
+        make_up_log(earlier + [post], other, after.logs.row(other) else SearchLog {})
+      }
+    } by {
+      is_left_alone(earlier, post, other, before.logs.row(other) else SearchLog {})
+    }
+  }
+}
+
+proof fn make_up_an_equal_log(posts: [Post], id: Id, log: SearchLog, other: SearchLog) {
+  require make_up_log(posts, id, log), other == log
+
+  claim make_up_log(posts, id, other)
+}
+
+proof fn is_left_alone(earlier: [Post], post: Post, id: Id, log: SearchLog) {
+  require make_up_log(earlier, id, log), post.search_id() != id
+
+  claim make_up_log(earlier + [post], id, log)
+}
