@@ -1,11 +1,205 @@
-// Sends the server generated posts, in any order and with repeats, and compares its reports with a
-// plain count of those posts. The count is written from the spec, and calls none of the server's
-// code.
+// Sends the server generated posts, in any order and with repeats and contradictions, and compares
+// its replies and reports with a plain count of those posts. The count is written from the spec,
+// and calls none of the server's code.
 import json
-import server/scenarios
+import random
+import server/scenarios { Reply }
 import ./scenes { book, click, reader, search_body, site, with_server }
 
-// With so few searches and listings, generated posts often meet.
+// One name begins with another, so that a report can't pass by matching a prefix.
+const devices: List<Text> = ["mobile", "mobile-app", "desktop"]
+const rankers: List<Text> = ["v1", "v2"]
+
+data Page {
+  id: Text,
+  query: Text,
+  device: Text,
+  ranker: Text,
+  results: List<Text>,
+  displayed: List<Text>,
+}
+
+type Post = page(Page) | clicked(Text, Text) | booked(Text, Text)
+
+fn send(post: Post) -> Reply {
+  match post {
+    :clicked(id, listing) => click(id, listing)
+    :booked(id, listing) => book(id, listing)
+    :page(page) => {
+      body = search_body(page.id, page.results, page.query, page.device, page.ranker)
+      site().post("/searches", body.put("displayed", page.displayed).finish())
+    }
+  }
+}
+
+fn pages_in(posts: [Post]) -> List<Page> {
+  posts.filter_map(post => if post is :page(page) { some(page) } else { none })
+}
+
+fn Page.contradicts(self, other: Page) -> Bool {
+  if (@query, @device, @ranker) != (other.query, other.device, other.ranker) { return true }
+  any at in 0..min(@results.size, other.results.size) { @results[at] != other.results[at] }
+}
+
+// Checks each reply, and returns the posts that were accepted.
+fn send_all(posts: [Post]) -> List<Post> {
+  var accepted = List<Post>()
+  for post in posts {
+    reply = send(post)
+    match post {
+      :page(page) => {
+        earlier = pages_in(accepted).filter(it => it.id == page.id)
+        if earlier.any(it => it.contradicts(page)) {
+          expect reply.status() == 409
+          continue
+        }
+
+        expect reply.status() == if earlier.is_empty() { 201 } else { 200 }
+      }
+      :clicked(id, listing) | :booked(id, listing) => {
+        earlier = pages_in(accepted).filter(it => it.id == id)
+        otherwise = if earlier.is_empty() { "awaiting_search" } else { "not_shown" }
+        is_shown = earlier.any(it => it.displayed.has(listing))
+        expect reply.text_at("status") == if is_shown { "counted" } else { otherwise }
+        expect reply.status() == if accepted.has(post) { 200 } else { 201 }
+      }
+    }
+
+    accepted.push(post)
+  }
+
+  accepted
+}
+
+// Returns the longest page of each search.
+fn searches_in(posts: [Post]) -> List<Page> {
+  pages_in(posts).group_by(it => it.id).values().map(pages => {
+    pages.max_by(it => it.results.size) else panic("a group has a member")
+  })
+}
+
+data Showing { search: Page, listing: Text, position: Int, is_clicked: Bool, is_booked: Bool }
+
+fn showings_in(posts: [Post]) -> List<Showing> {
+  pages = pages_in(posts)
+  var showings = List<Showing>()
+  for search in searches_in(posts) {
+    for at, listing in search.results {
+      if not pages.any(it => it.id == search.id and it.displayed.has(listing)) { continue }
+      is_clicked = posts.has(:clicked(search.id, listing))
+      is_booked = posts.has(:booked(search.id, listing))
+      showings.push(Showing { search, listing, position: at + 1, is_clicked, is_booked })
+    }
+  }
+
+  showings
+}
+
+fn expect_actions(row: json.Node, showings: [Showing]) {
+  expect row.at("clicks").int() == showings.count(it => it.is_clicked)
+  expect row.at("bookings").int() == showings.count(it => it.is_booked)
+}
+
+// A report rounds to six digits.
+fn expect_figure(found: json.Node, wanted: F64?) {
+  if wanted is some(exact) {
+    expect (found.float() - exact).abs() <= exact * 6e-6
+  } else {
+    expect found.json() == "null"
+  }
+}
+
+fn share(part: F64, whole: F64) -> F64? {
+  if whole == 0.0 { none } else { part / whole }
+}
+
+fn expect_positions(device: Str, showings: [Showing]) {
+  report = json.parse(reader().get("/positions?device={device}").body)
+  rows = report.at("positions").items().list()
+  expect rows.map(row => row.at("position").int())
+    == Set.of(showings.map(it => it.position)).keys().sorted()
+
+  for row in rows {
+    position = row.at("position").int()
+    here = showings.filter(it => it.position == position)
+    elsewhere = Set.of(showings.filter(it => it.position != position).map(it => it.listing))
+    shared = Set.of(here.map(it => it.listing)).intersection(elsewhere).size
+    expect row.at("shown").int() == here.size and row.at("shared_listings").int() == shared
+    expect_actions(row, here)
+  }
+}
+
+fn expect_appeal(filters: Str, showings: [Showing]) {
+  report = json.parse(reader().get("/appeal?{filters}").body)
+  rows = report.at("listings").items().list()
+  expect rows.map(row => row.at("listing").text()).sorted()
+    == Set.of(showings.map(it => it.listing)).keys().sorted()
+
+  for row in rows {
+    listing = row.at("listing").text()
+    own = showings.filter(it => it.listing == listing)
+    expect row.at("shown").int() == own.size
+    expect_actions(row, own)
+    expect_figure(row.at("click_rate"), share(F64(own.count(it => it.is_clicked)), F64(own.size)))
+  }
+}
+
+fn searches_with(showings: [Showing], test: fn(Showing) -> Bool) -> Int {
+  Set.of(showings.filter(test).map(it => it.search.id)).size
+}
+
+fn expect_quality(filters: Str, searches: Int, showings: [Showing]) {
+  report = json.parse(reader().get("/quality?{filters}").body)
+  rows = report.at("rankers").items().list()
+  expect rows.size == min(searches, 1)
+  row = rows.first() else return
+
+  displayed = searches_with(showings, _ => true)
+  clicked = searches_with(showings, it => it.is_clicked)
+  booked = searches_with(showings, it => it.is_booked)
+  expect row.at("searches").int() == searches
+  expect row.at("nothing_displayed").int() == searches - displayed
+  expect_actions(row, showings)
+  expect_figure(row.at("search_click_rate"), share(F64(clicked), F64(displayed)))
+  expect_figure(row.at("search_booking_rate"), share(F64(booked), F64(displayed)))
+}
+
+data DeadEnd is json.Json { query: Text, searches: Int, dead_ends: Int, nothing_displayed: Int }
+
+fn expect_dead_ends(searches: [Page], showings: [Showing]) {
+  rows = searches.group_by(it => it.query).map((query, group) => {
+    own = showings.filter(it => it.search.query == query)
+    DeadEnd {
+      query,
+      searches: group.size,
+      dead_ends: group.size - searches_with(own, it => it.is_clicked or it.is_booked),
+      nothing_displayed: group.size - searches_with(own, _ => true),
+    }
+  })
+
+  listed = rows.filter(it => it.dead_ends > 0).sorted_by(it => (-it.dead_ends, it.query[..]))
+  expect reader().get("/dead-ends?min_times=1").json_at("queries") == json.encode(listed)
+}
+
+fn expect_reports_to_match(accepted: [Post]) {
+  (searches, showings) = (searches_in(accepted), showings_in(accepted))
+  expect_dead_ends(searches, showings)
+  for device in devices {
+    on_device = showings.filter(it => it.search.device == device)
+    expect_positions(device, on_device)
+    expect_appeal("device={device}", on_device)
+
+    for ranker in rankers {
+      filters = "device={device}&ranker={ranker}"
+      own = on_device.filter(it => it.search.ranker == ranker)
+      count = searches.count(it => it.device == device and it.ranker == ranker)
+      expect_appeal(filters, own)
+      expect_quality(filters, count, own)
+    }
+  }
+}
+
+// With so few searches and listings, generated posts often meet, and a failure shrinks well.
 table Trip | query: Str | device: Str | ranker: Str | order: Str {
   s1       | "rome"     | "mobile"    | "v1"        | "a b c"
   s2       | "rome"     | "mobile"    | "v2"        | "b a c"
@@ -14,116 +208,93 @@ table Trip | query: Str | device: Str | ranker: Str | order: Str {
 }
 
 type Listing = a | b | c
-
-// A search's post has its first `size` results, and the ones in `hidden` weren't displayed.
-data Page { trip: Trip, size: PageSize, hidden: Listing? }
 type PageSize = Int where 0 <= it <= 3
 
-type Post = page(Page) | clicked(Trip, Listing) | booked(Trip, Listing)
+// A page has its trip's first few results, and may leave one of them undisplayed.
+type Step = page(Trip, PageSize, Listing?) | clicked(Trip, Listing) | booked(Trip, Listing)
 
-fn Trip.ranking(self) -> List<Text> { @order.words().map(word => "{word}") }
-
-fn Page.results(self) -> List<Text> { @trip.ranking().first_items(@size) }
-
-fn Page.displayed(self) -> List<Text> { @results().filter(name => name != @hidden?.name) }
-
-fn send(post: Post) {
-  reply = match post {
-    :clicked(trip, listing) => click(trip.name, listing.name)
-    :booked(trip, listing) => book(trip.name, listing.name)
-    :page(page) => {
-      trip = page.trip
-      body = search_body(trip.name, page.results(), trip.query, trip.device, trip.ranker)
-      site().post("/searches", body.put("displayed", page.displayed()).finish())
-    }
-  }
-
-  expect reply.status() is 200 | 201
-}
-
-data Showing { trip: Trip, listing: Listing, position: Int, is_clicked: Bool, is_booked: Bool }
-
-fn showings_in(posts: [Post]) -> List<Showing> {
-  var showings = List<Showing>()
-  for trip in Trip.all {
-    for at, name in trip.ranking() {
-      listing = Listing.from_name(name) else panic("every ranking is of a, b and c")
-      if not posts.any(
-        post => post is :page(page) and page.trip == trip and page.displayed().has(name)
-      ) {
-        continue
-      }
-
-      is_clicked = posts.has(:clicked(trip, listing))
-      is_booked = posts.has(:booked(trip, listing))
-      showings.push(Showing { trip, listing, position: at + 1, is_clicked, is_booked })
-    }
-  }
-
-  showings
-}
-
-// Expects these rows to add up to these showings.
-fn expect_counts(rows: [json.Node], showings: [Showing]) {
-  expect rows.sum(row => row.at("shown").int()) == showings.size
-  expect rows.sum(row => row.at("clicks").int()) == showings.count(it => it.is_clicked)
-  expect rows.sum(row => row.at("bookings").int()) == showings.count(it => it.is_booked)
-}
-
-fn expect_tallies(device: Str, showings: [Showing]) {
-  positions = json.parse(reader().get("/positions?device={device}").body)
-  for position in 1..=3 {
-    rows = positions.at("positions").items().filter(row => row.at("position").int() == position)
-    expect_counts(rows, showings.filter(it => it.position == position))
-  }
-
-  for ranker in ["v1", "v2"] {
-    appeal = json.parse(reader().get("/appeal?device={device}&ranker={ranker}").body)
-    for listing in Listing.all {
-      rows = appeal.at("listings").items().filter(row => row.at("listing").text() == listing.name)
-      expect_counts(rows, showings.filter(it => it.listing == listing and it.trip.ranker == ranker))
+fn Step.post(self) -> Post {
+  match self {
+    :clicked(trip, listing) => :clicked(trip.name, listing.name)
+    :booked(trip, listing) => :booked(trip.name, listing.name)
+    :page(trip, size, hidden) => {
+      results: List<Text> = trip.order.words().map(word => "{word}").first_items(size)
+      displayed = results.filter(name => name != hidden?.name)
+      :page(Page {
+        id: trip.name,
+        query: trip.query,
+        device: trip.device,
+        ranker: trip.ranker,
+        results,
+        displayed,
+      })
     }
   }
 }
 
-fn expect_outcomes(trips: [Trip], showings: [Showing]) {
-  for (device, ranker), group in trips.group_by(trip => (trip.device, trip.ranker)) {
-    quality = json.parse(reader().get("/quality?device={device}&ranker={ranker}").body)
-    row = quality.at("rankers").item(0)
-    displayed = group.count(trip => showings.any(it => it.trip == trip))
-    clicked = group.count(trip => showings.any(it => it.trip == trip and it.is_clicked))
-    expect row.at("searches").int() == group.size
-    expect row.at("nothing_displayed").int() == group.size - displayed
-    expect row.at("search_click_rate").opt_float()
-      == if displayed > 0 { some(F64(clicked) / F64(displayed)) } else { none }
-  }
-
-  listed = json.parse(reader().get("/dead-ends?min_times=1").body)
-  dead_ends = trips.filter(
-    trip => not showings.any(it => it.trip == trip and (it.is_clicked or it.is_booked))
-  )
-  for query in ["rome", "oslo"] {
-    rows = listed.at("queries").items().filter(row => row.at("query").text() == query)
-    expect rows.sum(row => row.at("dead_ends").int())
-      == dead_ends.count(trip => trip.query == query)
-  }
-}
-
-fn expect_reports_to_match(posts: [Post]) {
-  with_server(() => {
-    for post in posts { send(post) }
-
-    showings = showings_in(posts)
-    for device in ["mobile", "desktop"] {
-      expect_tallies(device, showings.filter(it => it.trip.device == device))
-    }
-
-    trips = Trip.all.filter(trip => posts.any(post => post is :page(page) and page.trip == trip))
-    expect_outcomes(trips, showings)
-  })
-}
-
-test "the reports agree with a plain count of what was posted" (posts: [Post; 16]) with scenarios {
+test "the reports agree with a plain count of what was posted" (steps: [Step; 16]) with scenarios {
   set_time_limit(120s)
-  expect_reports_to_match(posts)
+  with_server(() => expect_reports_to_match(send_all(steps.map(it => it.post()))))
+}
+
+// Listings only swap with their neighbors, so some positions are connected and some aren't. A few
+// searches take another's id.
+fn made_up_posts(edit rng: random.Rng) -> List<Post> {
+  var posts = List<Post>()
+  for number in 0..rng.between(1, 16) {
+    id = "s{if rng.chance(0.15) { rng.below(number + 1) } else { number }}"
+    var ranking: List<Text> = ["a", "b", "c", "d", "e", "f"]
+    for at in 1..6 {
+      if rng.chance(0.2) { ranking.swap(at - 1, at) }
+    }
+
+    (query, device, ranker) = ("q{rng.below(3)}", devices[rng.below(2)], rankers[rng.below(2)])
+    for size in [rng.below(7), 6].first_items(rng.below(6)) {
+      results: List<Text> = ranking[..size]
+      displayed = results.filter(_ => rng.chance(0.8))
+      posts.push(:page(Page { id, query, device, ranker, results, displayed }))
+    }
+
+    eagerness = F64(rng.below(4)) / 4.0
+    for listing in ranking {
+      if rng.chance(eagerness) { posts.push(:clicked(id, listing)) }
+      if rng.chance(0.1) { posts.push(:booked(id, listing)) }
+    }
+  }
+
+  shuffled_with_repeats(edit rng, posts)
+}
+
+fn shuffled_with_repeats(edit rng: random.Rng, posts: [Post]) -> List<Post> {
+  var all = posts + posts.filter(_ => rng.chance(0.1))
+  rng.shuffle(edit all)
+  all
+}
+
+fn every_report() -> List<Text> {
+  var paths: List<Text> = ["/quality", "/dead-ends?min_times=1"]
+  for number in 0..16 { paths.push("/searches/s{number}") }
+  for device in devices {
+    paths.append(["/positions?device={device}", "/appeal?device={device}"])
+  }
+
+  paths.map(path => "{reader().get(path).body}")
+}
+
+test "made-up traffic is counted right, and reported the same in another order" (seed: u64)
+    with scenarios {
+  set_time_limit(120s)
+  var rng = random.new(seed), accepted = List<Post>(), reports = List<Text>()
+  with_server(() => {
+    accepted = send_all(made_up_posts(edit rng))
+    expect_reports_to_match(accepted)
+    reports = every_report()
+  })
+
+  // This server never sees the posts that the first refused.
+  with_server(() => {
+    again = shuffled_with_repeats(edit rng, accepted)
+    expect send_all(again) == again
+    expect every_report() == reports
+  })
 }
