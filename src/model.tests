@@ -1,9 +1,10 @@
 // Sends the server generated posts, in any order and with repeats and contradictions, and compares
-// its replies and reports with a plain count of those posts. The count is written from the spec,
-// and calls none of the server's code.
+// its replies and reports with a plain count and a plain fit of those posts. Both are written from
+// the spec, and call none of the server's code.
 import json
 import random
 import server/scenarios { Reply }
+import ./plain_fit { Fit, Sighting }
 import ./scenes { book, click, reader, search_body, site, with_server }
 
 // One name begins with another, so that a report can't pass by matching a prefix.
@@ -113,7 +114,7 @@ fn share(part: F64, whole: F64) -> F64? {
   if whole == 0.0 { none } else { part / whole }
 }
 
-fn expect_positions(device: Str, showings: [Showing]) {
+fn expect_positions(device: Str, showings: [Showing], fit: Fit) {
   report = json.parse(reader().get("/positions?device={device}").body)
   rows = report.at("positions").items().list()
   expect rows.map(row => row.at("position").int())
@@ -126,10 +127,16 @@ fn expect_positions(device: Str, showings: [Showing]) {
     shared = Set.of(here.map(it => it.listing)).intersection(elsewhere).size
     expect row.at("shown").int() == here.size and row.at("shared_listings").int() == shared
     expect_actions(row, here)
+
+    estimate = fit.estimates.get(position)
+    obstacle: Text = if shared == 0 { "no_shared_listings" } else { "too_few_clicks" }
+    expect row.at("compared_with").opt_int() == estimate?.compared_with
+    expect row.at("why_not").opt_text() == if estimate is none { some(obstacle) } else { none }
+    expect_figure(row.at("advantage"), estimate?.advantage)
   }
 }
 
-fn expect_appeal(filters: Str, showings: [Showing]) {
+fn expect_appeal(filters: Str, showings: [Showing], fit: Fit) {
   report = json.parse(reader().get("/appeal?{filters}").body)
   rows = report.at("listings").items().list()
   expect rows.map(row => row.at("listing").text()).sorted()
@@ -141,14 +148,24 @@ fn expect_appeal(filters: Str, showings: [Showing]) {
     expect row.at("shown").int() == own.size
     expect_actions(row, own)
     expect_figure(row.at("click_rate"), share(F64(own.count(it => it.is_clicked)), F64(own.size)))
+
+    used = own.filter(it => fit.weight(it.position) is not none)
+    exposure = own.filter_map(it => fit.weight(it.position)).sum()
+    expect row.at("adjusted_shown").int() == used.size
+    expect_figure(row.at("appeal"), share(F64(used.count(it => it.is_clicked)), exposure))
+    expect_figure(row.at("booking_appeal"), share(F64(used.count(it => it.is_booked)), exposure))
   }
+
+  expect report.at("baseline_position").opt_int() == fit.baseline
+  appeals = rows.map(row => row.at("appeal").opt_float() else -1.0)
+  expect every at in 1..appeals.size { appeals[at - 1] >= appeals[at] }
 }
 
 fn searches_with(showings: [Showing], test: fn(Showing) -> Bool) -> Int {
   Set.of(showings.filter(test).map(it => it.search.id)).size
 }
 
-fn expect_quality(filters: Str, searches: Int, showings: [Showing]) {
+fn expect_quality(filters: Str, searches: Int, showings: [Showing], fit: Fit) {
   report = json.parse(reader().get("/quality?{filters}").body)
   rows = report.at("rankers").items().list()
   expect rows.size == min(searches, 1)
@@ -162,6 +179,18 @@ fn expect_quality(filters: Str, searches: Int, showings: [Showing]) {
   expect_actions(row, showings)
   expect_figure(row.at("search_click_rate"), share(F64(clicked), F64(displayed)))
   expect_figure(row.at("search_booking_rate"), share(F64(booked), F64(displayed)))
+
+  used = showings.filter(it => fit.weight(it.position) is not none)
+  clicks = showings.filter(it => it.is_clicked).filter_map(it => {
+    some((F64(it.position), 1.0 / (try fit.weight(it.position))))
+  })
+
+  gain = clicks.sum(((position, weight)) => weight / (position + 1.0).log2())
+  mean = share(clicks.sum(((position, weight)) => position * weight), clicks.sum(it => it.1))
+  expect row.at("baseline_position").opt_int() == fit.baseline
+  expect row.at("adjusted_clicks").int() == clicks.size
+  expect_figure(row.at("adjusted_dcg"), if used.is_empty() { none } else { gain / F64(displayed) })
+  expect_figure(row.at("adjusted_mean_position"), mean)
 }
 
 data DeadEnd is json.Json { query: Text, searches: Int, dead_ends: Int, nothing_displayed: Int }
@@ -186,15 +215,21 @@ fn expect_reports_to_match(accepted: [Post]) {
   expect_dead_ends(searches, showings)
   for device in devices {
     on_device = showings.filter(it => it.search.device == device)
-    expect_positions(device, on_device)
-    expect_appeal("device={device}", on_device)
+    fit = plain_fit.of(on_device.map(it => Sighting {
+      listing: it.listing,
+      position: it.position,
+      is_clicked: it.is_clicked,
+    }))
+
+    expect_positions(device, on_device, fit)
+    expect_appeal("device={device}", on_device, fit)
 
     for ranker in rankers {
       filters = "device={device}&ranker={ranker}"
       own = on_device.filter(it => it.search.ranker == ranker)
       count = searches.count(it => it.device == device and it.ranker == ranker)
-      expect_appeal(filters, own)
-      expect_quality(filters, count, own)
+      expect_appeal(filters, own, fit)
+      expect_quality(filters, count, own, fit)
     }
   }
 }
