@@ -1,0 +1,104 @@
+// A listing doesn't look more appealing just because it was shown higher. These travelers click and
+// book exactly as often as a listing's appeal and its position's advantage say, so the reports have
+// to give those back, wherever each ranker put the listing. Nothing here fits anything.
+import json
+import random
+import server/scenarios
+import ./scenes { book, click, reader, search_body, site, with_server }
+
+// A page has three blocks in any order, and a listing only moves within its own.
+const block_sizes = [1, 2, 3]
+
+// A block's listings are numbered as its positions are. The other lists are by position or by
+// listing, counting from 0, and are in thirds.
+data Device {
+  name: Text,
+  blocks: List<List<Int>>,
+  advantage: List<Int>,
+  appeal: List<Int>,
+  booking_appeal: List<Int>,
+}
+
+fn made_up_device(edit rng: random.Rng, name: Str) -> Device {
+  var unused = List.filled_by(6, at => Int(at))
+  rng.shuffle(edit unused)
+
+  Device {
+    name,
+    blocks: block_sizes.map(size => unused.split_off(unused.size - size).sorted()),
+    advantage: List.filled_by(6, _ => rng.between(1, 3)),
+    appeal: List.filled_by(6, _ => rng.between(1, 3)),
+    booking_appeal: List.filled_by(6, _ => rng.below(3)),
+  }
+}
+
+// Posts nine searches for each round, with each block's listings rotated by `shift`.
+fn Device.post(self, ranker: Str, shift: Size, rounds: Int) {
+  var ranking = List.filled(6, 0)
+  for block in @blocks {
+    for member, at in block { ranking[at] = block[(member + shift) % block.size] }
+  }
+
+  for n in 0..9 * rounds {
+    id = "{@name}-{ranker}-{n}"
+    body = search_body(id, ranking.map(it => "h{it}"), device: @name, ranker: ranker)
+    expect site().post("/searches", body.finish()).status() == 201
+    for at, listing in ranking {
+      if n % 9 < @advantage[at] * @appeal[listing] { _ = click(id, "h{listing}") }
+      if n % 9 < @advantage[at] * @booking_appeal[listing] { _ = book(id, "h{listing}") }
+    }
+  }
+}
+
+fn is_ratio(found: json.Node, part: Int, whole: Int) -> Bool {
+  (found.float() - F64(part) / F64(whole)).abs() < 1e-6
+}
+
+fn Device.expect_advantages(self) {
+  report = json.parse(reader().get("/positions?device={@name}").body)
+  for block in @blocks {
+    for at in block {
+      row = report.at("positions").item(at)
+      if block.size == 1 {
+        expect row.at("advantage").json() == "null"
+      } else {
+        expect row.at("compared_with").int() == block[0] + 1
+        expect is_ratio(row.at("advantage"), @advantage[at], @advantage[block[0]])
+      }
+    }
+  }
+}
+
+fn Device.expect_appeals(self, filter: Str) {
+  report = json.parse(reader().get("/appeal?device={@name}{filter}").body)
+  top = report.at("baseline_position").int() - 1
+  block = @blocks.first_where(it => it.size > 1 and it[0] == top) else panic("it's no block's top")
+  expect report.at("total").int() == 6
+
+  for row in report.at("listings").items() {
+    listing = row.at("listing").text().trim_prefix("h").to_int() else panic("it's not a listing")
+    if block.has(listing) {
+      expect is_ratio(row.at("appeal"), @appeal[listing] * @advantage[top], 9)
+      expect is_ratio(row.at("booking_appeal"), @booking_appeal[listing] * @advantage[top], 9)
+    } else {
+      expect row.at("appeal").json() == "null" and row.at("booking_appeal").json() == "null"
+    }
+  }
+}
+
+test "a listing has its true appeal or none, wherever a ranker puts it" (seed: u64) with scenarios {
+  set_time_limit(120s)
+  var rng = random.new(seed)
+  devices = ["mobile", "desktop"].map(name => made_up_device(edit rng, name))
+  with_server(() => {
+    for device in devices {
+      device.post("v1", shift: 0, rounds: rng.between(1, 2))
+      device.post("v2", shift: 1, rounds: 1)
+    }
+
+    for device in devices {
+      device.expect_advantages()
+      for filter in ["", "&ranker=v1", "&ranker=v2"] { device.expect_appeals(filter) }
+    }
+  })
+}
