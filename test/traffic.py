@@ -17,7 +17,7 @@ SITE, READER = "site-token-for-this-script", "reader-token-for-this-script"
 connections = threading.local()
 
 
-def call(method, path, body=None):
+def call(method, path, body=None, statuses=(200, 201)):
     if not hasattr(connections, "own"):
         connections.own = http.client.HTTPConnection("127.0.0.1", PORT, timeout=60)
     token = READER if method == "GET" else SITE
@@ -25,7 +25,7 @@ def call(method, path, body=None):
     connections.own.request(method, path, body and json.dumps(body), headers)
     reply = connections.own.getresponse()
     text = reply.read()
-    assert reply.status in (200, 201), (method, path, reply.status, text)
+    assert reply.status in statuses, (method, path, reply.status, text)
     return text
 
 
@@ -96,6 +96,66 @@ def check_estimates(shown, clicks):
     assert sharp["adjusted_mean_position"] < vague["adjusted_mean_position"]
 
 
+DESKTOP_ADVANTAGE = [1, 0.8, 0.7, 0.25]
+BOOKED_SHARE = {name: 0.2 if n % 2 else 0.6 for n, name in enumerate(APPEAL)}
+
+
+def desktop_posts():
+    """An advertisement is always on top, tastes are the reverse of mobile's, and travelers book."""
+    rng = random.Random(3)
+    posts = []
+    for n in range(6000):
+        candidates = rng.sample(sorted(APPEAL), 3)
+        results = ["ad"] + sorted(candidates, key=lambda name: rng.gauss(APPEAL[name], 0.4))
+        search = dict(id=f"d{n}", query="rome", device="desktop", ranker="sharp", results=results)
+        posts.append(("/searches", search))
+        for at, listing in enumerate(results):
+            if rng.random() < (1 - APPEAL.get(listing, 0.1)) * DESKTOP_ADVANTAGE[at]:
+                action = dict(search=f"d{n}", listing=listing)
+                posts.append(("/clicks", action))
+                if rng.random() < BOOKED_SHARE.get(listing, 0):
+                    posts.append(("/bookings", action))
+    rng.shuffle(posts)
+    return posts
+
+
+def check_desktop():
+    mobile = get("/appeal?device=mobile")
+    post_all(desktop_posts())
+    assert get("/appeal?device=mobile") == mobile
+
+    top, *others = get("/positions?device=desktop")["positions"]
+    assert (top["advantage"], top["why_not"], len(others)) == (None, "no_shared_listings", 3), top
+    baseline = DESKTOP_ADVANTAGE[1]
+    for row, advantage in zip(others, DESKTOP_ADVANTAGE[1:]):
+        assert row["compared_with"] == 2 and abs(row["advantage"] - advantage / baseline) < 0.04, row
+
+    *listings, ad = get("/appeal?device=desktop")["listings"]
+    assert (ad["listing"], ad["appeal"], len(listings)) == ("ad", None, len(APPEAL)), ad
+    for row in listings:
+        appeal = (1 - APPEAL[row["listing"]]) * baseline
+        assert abs(row["appeal"] - appeal) < 0.06, row
+        assert abs(row["booking_appeal"] - appeal * BOOKED_SHARE[row["listing"]]) < 0.04, row
+
+
+def check_quota():
+    """A click that's refused before its search arrives is accepted afterward, and counts once."""
+    post_all([("/clicks", dict(search="full", listing=f"stray{n}")) for n in range(2000)])
+    action = dict(search="full", listing="inn")
+    assert b"over_quota" in call("POST", "/clicks", action, statuses=[409])
+    call("POST", "/bookings", action, statuses=[201])
+    call("POST", "/searches", dict(id="full", query="oslo", device="tv", ranker="v", results=["inn"]))
+
+    def counts():
+        [row] = get("/positions?device=tv")["positions"]
+        return row["shown"], row["clicks"], row["bookings"]
+
+    assert counts() == (1, 0, 1)
+    call("POST", "/clicks", action, statuses=[201])
+    call("POST", "/clicks", action, statuses=[200])
+    assert counts() == (1, 1, 1)
+
+
 def check_largest():
     """Every field is at its limit, and every listing is at 20 of the 500 positions."""
     rng = random.Random(2)
@@ -127,6 +187,8 @@ try:
     server.wait()
     server = start()
     check_estimates(shown, clicks)
+    check_desktop()
+    check_quota()
     check_largest()
 finally:
     server.kill()
