@@ -90,6 +90,29 @@ test "a search and two copies of its click may arrive at the same time" {
   })
 }
 
+test "of two searches that race for an id, just the one that's accepted counts" {
+  with_server(() => {
+    _ = click("s1", "a")
+    replies = simulate(only: [], () => tasks.map_index(4, n => match n {
+      0 => post_search("s1", ["a", "b"])
+      1 => post_search("s1", ["b", "a"])
+      2 => post_search("s2", ["a", "b"])
+      else => click("s2", "a")
+    }))
+
+    statuses = replies.map(reply => reply.status())
+    expect statuses[..2].sorted() == [201, 409] and statuses[2..] == [201, 201]
+
+    report = reader().get("/positions?device=mobile")
+    for at, clicks in if statuses[0] == 201 { [2, 0] } else { [1, 1] } {
+      expect report.int_at("positions.{at}.shown") == 2
+      expect report.int_at("positions.{at}.clicks") == clicks
+    }
+
+    expect reader().get("/quality").int_at("rankers.0.searches") == 2
+  })
+}
+
 // This runs many times, with a crash, a power loss or a disk fault at each write in turn.
 test "whatever fails, what was acknowledged is kept, and a retry doesn't count twice" {
   with_server(() => {
@@ -106,5 +129,12 @@ test "whatever fails, what was acknowledged is kept, and a retry doesn't count t
     for count in ["shown", "clicks", "bookings"] {
       expect report.int_at("positions.0.{count}") == 1
     }
+
+    quality = reader().get("/quality")
+    for figure in ["searches", "search_click_rate", "search_booking_rate"] {
+      expect quality.json_at("rankers.0.{figure}") == "1"
+    }
+
+    expect reader().get("/dead-ends?min_times=1").int_at("queries.size") == 0
   })
 }
