@@ -7,3 +7,6 @@ limits src/main.stet
   // `including` lets an operator link a subfolder to another disk, which they name in MORE_DATA.
   may edit ($DATA or data) including $MORE_DATA
   nobody may use saved_state.Tx.skip_proof
+  // A route takes a Site or a Reader, and only the site's routes save anything.
+  only src/callers may use http.SignedIn.admit
+  only src/intake may use src/state.State.record

@@ -21,6 +21,11 @@ import ./state { database }
 const report_options = http.Options { slow: :finish, memory: 2 << 30 }
 
 fn add_routes(edit router: http.Router<Text>) {
+  // Every route but the health check needs a caller who is signed in.
+  claim before http.Router.adds(_, route, _) {
+    route.entry is :credential or route.text == "GET /healthz"
+  }
+
   intake.add_routes(edit router)
   inspect.add_routes(edit router)
   router.health("/healthz", () => true)
