@@ -26,7 +26,8 @@ SPEC.md doesn't settle these. Each has the answer that the program gives today.
 
 ## Other rules that a user would notice
 - Ids, devices and rankers are compared byte for byte, so `Mobile` and `mobile` are two devices.
-- Queries that differ only in case or spacing are one query, which is kept in lower case.
+- Queries that differ only in case or spacing are one query, which is kept in lower case. Any
+  Unicode space counts, but a search that's already saved with one in its query keeps that query.
 - All of the site's tokens share one set of search ids.
 - A result's position is its place in `results`, even if some above it weren't displayed.
 - Advantages are fitted for each device, from all of its rankers together. A `ranker` filter narrows

@@ -51,3 +51,14 @@ test "the worst queries come first, in pages, and mostly successful ones can be 
     expect dead_ends("min_times=0").status() == 400
   })
 }
+
+test "any kind of space separates a query's words" {
+  with_server(() => {
+    for n, space in [" ", "\u{3000}", "\u{a0}", " \u{2003}\t"] {
+      search("s{n}", "東京{space}ホテル")
+    }
+
+    expect dead_ends().json_at("queries")
+      == `[{"query":"東京 ホテル","searches":4,"dead_ends":4,"nothing_displayed":0}]`
+  })
+}

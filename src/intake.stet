@@ -50,15 +50,37 @@ fn PostedSearch.search(self) -> Search {
 }
 
 // Queries that differ only in case or spacing are the same query.
-fn query_key(typed: Str) -> Text { unicode.name_key(typed).words().list().join(" ") }
+fn query_key(typed: Str) -> Text {
+  var spaced = ""
+  for char in unicode.name_key(typed).chars {
+    spaced.push_char(if char.is_space() { ' ' } else { char })
+  }
+
+  spaced.words().list().join(" ")
+}
 
 expect query_key("  Hotels \t in  ZÜRICH ") == "hotels in zürich"
+
+// Some saved queries are from when only ASCII spaces were merged. A later page of such a search
+// takes the saved spelling, so that it isn't refused as a different search.
+fn spelled_as_saved(take search: Search, saved: Search?) -> Search {
+  if saved is some(first) and query_key(first.query) == search.query { search.query = first.query }
+  search
+}
+
+test "a search whose query was saved with a wide space can still be extended" {
+  page = Search { query: "a b", device: "mobile", ranker: "v1", results: [], displayed: Set() }
+  saved = Search { ..page, query: "a\u{3000}b" }
+  expect spelled_as_saved(page, saved) == saved
+  expect spelled_as_saved(page, Search { ..page, query: "a c" }) == page
+}
 
 data Saved is Json { id: Id }
 
 fn post_search(site: Site, request: Request, posted: PostedSearch) -> Response {
-  post = Post.search(posted.id, posted.search())
+  search = posted.search()
   database.write(request, author(site), (state, _) => {
+    post = Post.search(posted.id, spelled_as_saved(search, state.logs.get(posted.id)?.search))
     recorded = state.record(post) catch refusal { fail error_for(refusal) }
     http.json_of(if recorded.is_new { 201 } else { 200 }, Saved { id: posted.id })
   })
