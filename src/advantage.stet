@@ -28,12 +28,7 @@ pub fn on_device(table: Tallies, device: Label) -> Advantages {
     if tallies.is_island(island, table, device) { result.keep_to(island) }
   }
 
-  histories = tallies.histories(table, device)
-  prove every island: Set<Int> {
-    if tallies.is_island(island, table, device) { links.is_island(island, histories) }
-  }
-
-  estimate(histories)
+  estimate(tallies.histories(table, device))
 }
 
 // Whether no comparison is between one of these positions and one outside them. If there's only
@@ -68,21 +63,11 @@ pub fn estimate(histories: [History]) -> Advantages {
       return Estimate.unknown(if is_shared { :too_few_clicks } else { :no_shared_listings })
     }
 
-    proof has_company(references, position)
     advantage = fitted[position] else return Estimate.unknown(:too_extreme)
     Estimate.compared(Comparison { reference, advantage })
   })
 
   Advantages { evidence, estimates }
-}
-
-proof fn has_company(references: [Size], position: Size) {
-  require position < references.size
-  require references.count(other => other == references[position]) >= 2
-
-  claim any other, reference in references {
-    other != position and reference == references[position]
-  }
 }
 
 fn evidence_in(histories: [History]) -> List<Evidence> {

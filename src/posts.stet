@@ -108,16 +108,7 @@ proof fn make_up_one_log(posts_a: [Post], posts_b: [Post], id: Id, a: SearchLog,
 
   claim a == b
 
-  prove every listing: Id {
-    a.has_action(:click, listing) == b.has_action(:click, listing)
-  }
-
-  prove every listing: Id {
-    a.has_action(:booking, listing) == b.has_action(:booking, listing)
-  }
-
   prove a.clicked == b.clicked and a.booked == b.booked
-  prove (a.search is none) == (b.search is none)
 
   if a.search is some(first) and b.search is some(second) {
     prove first.results == second.results
@@ -143,13 +134,6 @@ pub proof fn follow_a_save(before: State, after: State, post: Post, log: SearchL
     }
   } by {
     make_up_an_equal_log(earlier + [post], id, log, after.logs.row(id) else SearchLog {})
-    prove every other: Id {
-      if other != id {
-        make_up_log(earlier + [post], other, after.logs.row(other) else SearchLog {})
-      }
-    } by {
-      is_left_alone(earlier, post, other, before.logs.row(other) else SearchLog {})
-    }
   }
 }
 
@@ -157,10 +141,4 @@ proof fn make_up_an_equal_log(posts: [Post], id: Id, log: SearchLog, other: Sear
   require make_up_log(posts, id, log), other == log
 
   claim make_up_log(posts, id, other)
-}
-
-proof fn is_left_alone(earlier: [Post], post: Post, id: Id, log: SearchLog) {
-  require make_up_log(earlier, id, log), post.search_id() != id
-
-  claim make_up_log(earlier + [post], id, log)
 }

@@ -97,9 +97,6 @@ pub proof fn follows_a_save(before: State, after: State, id: Id, was: SearchLog,
 
   if not agrees_with(before) { return }
   prove every key: Key { is_tally(after.tallies.row(key), after.logs, key) } by {
-    prove is_tally(before.tallies.row(key), before.logs, key)
-    prove tallies.has_moved(after.tallies, before.tallies, key, was, now)
-    tallies.part_only_grows(key, was, now)
     prove was_displayed(after.logs, key)
       == (was_displayed(before.logs, key) or tallies.part_in(key, now).shown > 0)
   }
@@ -147,7 +144,6 @@ proof fn total_follows(
 
   claim is_total(last, after, group)
 
-  prove outcomes.part_in(group, was).searches <= outcomes.part_in(group, now).searches
   prove was_searched(after, group)
     == (was_searched(before, group) or outcomes.part_in(group, now).searches > 0)
 }
@@ -191,8 +187,6 @@ proof fn same_tally(a: Logs, b: Logs, row_a: Counts?, row_b: Counts?, key: Key) 
     tallies.part_in(key, a.row(id) else SearchLog {})
       == tallies.part_in(key, b.row(id) else SearchLog {})
   }
-
-  prove was_displayed(a, key) == was_displayed(b, key)
 
   same_sum(a, b, log => tallies.part_in(key, log).shown)
   same_sum(a, b, log => tallies.part_in(key, log).clicks)
@@ -249,11 +243,5 @@ proof fn same_sum_of_rows(
 
   if a.size() + b.size() == 0 { return }
   id = if a.size() > 0 { a.entry_list()[0].key } else { b.entry_list()[0].key }
-  take_one_log(a, id, amount)
-  take_one_log(b, id, amount)
   same_sum_of_rows(a.without(id), b.without(id), amount)
-}
-
-proof fn take_one_log(rows: SpecMap<Id, SearchLog>, id: Id, amount: pure fn(SearchLog) -> Int) {
-  claim sum_of(rows, amount) == sum_of(rows.without(id), amount) + amount_of(rows.get(id), amount)
 }

@@ -42,13 +42,6 @@ pub spec fn part_in(key: Key, log: SearchLog) -> Counts {
   if is_here { log.counts_for(listing) } else { Counts {} }
 }
 
-pub proof fn part_only_grows(key: Key, was: SearchLog, now: SearchLog) {
-  require now.extends(was)
-
-  claim part_in(key, was).shown <= part_in(key, now).shown
-  claim if part_in(key, was) != part_in(key, now) { part_in(key, now).shown == 1 }
-}
-
 pub spec fn has_moved(
   after: Tallies,
   before: Tallies,
