@@ -1,5 +1,7 @@
 // What each running total should be, if it were counted again from all of the saved searches. This
 // is only for proofs, and never runs.
+part lemmas/recount
+
 import server/store
 import ./join { Counts, SearchLog }
 import ./outcomes { Group, Outcomes }
@@ -65,89 +67,6 @@ pub proof fn islands_carry_over(state: State, positions: Set<Int>, device: Label
   claim tallies.is_island(positions, state.tallies, device)
 }
 
-pub proof fn follows_a_save(before: State, after: State, id: Id, was: SearchLog, now: SearchLog) {
-  require after.logs.differs_only_at(before.logs, id)
-  require identical(before.logs.row(id) else SearchLog {}, was)
-  require identical(after.logs.row(id), some(now)), now.extends(was)
-  require every key: Key {
-    tallies.has_moved(after.tallies, before.tallies, key, was, now)
-  }
-
-  require every key: (Label, Label) {
-    outcomes.has_moved(
-      after.by_ranker.row(key),
-      before.by_ranker.row(key),
-      :ranker(key.0, key.1),
-      was,
-      now,
-    )
-  }
-
-  require every query: Text {
-    outcomes.has_moved(
-      after.by_query.row(query),
-      before.by_query.row(query),
-      :query(query),
-      was,
-      now,
-    )
-  }
-
-  claim if agrees_with(before) { agrees_with(after) }
-
-  if not agrees_with(before) { return }
-  prove every key: Key { is_tally(after.tallies.row(key), after.logs, key) } by {
-    prove was_displayed(after.logs, key)
-      == (was_displayed(before.logs, key) or tallies.part_in(key, now).shown > 0)
-  }
-
-  prove every key: (Label, Label) {
-    is_total(after.by_ranker.row(key), after.logs, :ranker(key.0, key.1))
-  } by {
-    total_follows(
-      before.logs,
-      after.logs,
-      id,
-      before.by_ranker.row(key),
-      after.by_ranker.row(key),
-      :ranker(key.0, key.1),
-    )
-  }
-
-  prove every query: Text {
-    is_total(after.by_query.row(query), after.logs, :query(query))
-  } by {
-    total_follows(
-      before.logs,
-      after.logs,
-      id,
-      before.by_query.row(query),
-      after.by_query.row(query),
-      :query(query),
-    )
-  }
-}
-
-proof fn total_follows(
-  before: Logs,
-  after: Logs,
-  id: Id,
-  first: Outcomes?,
-  last: Outcomes?,
-  group: Group,
-) {
-  spec was = before.row(id) else SearchLog {}
-  spec now = after.row(id) else SearchLog {}
-
-  require after.differs_only_at(before, id), now.extends(was)
-  require is_total(first, before, group), outcomes.has_moved(last, first, group, was, now)
-
-  claim is_total(last, after, group)
-
-  prove was_searched(after, group)
-    == (was_searched(before, group) or outcomes.part_in(group, now).searches > 0)
-}
-
 pub spec fn are_alike(a: Logs, b: Logs) -> Bool {
   every id: Id {
     (a.row(id) else SearchLog {}) == (b.row(id) else SearchLog {})
@@ -158,90 +77,4 @@ pub spec fn have_the_same_totals(a: State, b: State) -> Bool {
   (every key: Key { a.tallies.row(key) == b.tallies.row(key) })
     and (every key: (Label, Label) { a.by_ranker.row(key) == b.by_ranker.row(key) })
     and (every query: Text { a.by_query.row(query) == b.by_query.row(query) })
-}
-
-pub proof fn logs_decide_totals(a: State, b: State) {
-  require agrees_with(a), agrees_with(b), are_alike(a.logs, b.logs)
-
-  claim have_the_same_totals(a, b)
-
-  prove every key: Key { a.tallies.row(key) == b.tallies.row(key) } by {
-    same_tally(a.logs, b.logs, a.tallies.row(key), b.tallies.row(key), key)
-  }
-
-  prove every key: (Label, Label) { a.by_ranker.row(key) == b.by_ranker.row(key) } by {
-    same_total(a.logs, b.logs, a.by_ranker.row(key), b.by_ranker.row(key), :ranker(key.0, key.1))
-  }
-
-  prove every query: Text { a.by_query.row(query) == b.by_query.row(query) } by {
-    same_total(a.logs, b.logs, a.by_query.row(query), b.by_query.row(query), :query(query))
-  }
-}
-
-proof fn same_tally(a: Logs, b: Logs, row_a: Counts?, row_b: Counts?, key: Key) {
-  require are_alike(a, b), is_tally(row_a, a, key), is_tally(row_b, b, key)
-
-  claim row_a == row_b
-
-  prove every id: Id {
-    tallies.part_in(key, a.row(id) else SearchLog {})
-      == tallies.part_in(key, b.row(id) else SearchLog {})
-  }
-
-  same_sum(a, b, log => tallies.part_in(key, log).shown)
-  same_sum(a, b, log => tallies.part_in(key, log).clicks)
-  same_sum(a, b, log => tallies.part_in(key, log).bookings)
-}
-
-proof fn same_total(a: Logs, b: Logs, row_a: Outcomes?, row_b: Outcomes?, group: Group) {
-  require are_alike(a, b), is_total(row_a, a, group), is_total(row_b, b, group)
-
-  claim row_a == row_b
-
-  prove every id: Id {
-    outcomes.part_in(group, a.row(id) else SearchLog {})
-      == outcomes.part_in(group, b.row(id) else SearchLog {})
-  }
-
-  prove was_searched(a, group) == was_searched(b, group)
-
-  same_sum(a, b, log => outcomes.part_in(group, log).searches)
-  same_sum(a, b, log => outcomes.part_in(group, log).nothing_displayed)
-  same_sum(a, b, log => outcomes.part_in(group, log).with_click)
-  same_sum(a, b, log => outcomes.part_in(group, log).with_booking)
-  same_sum(a, b, log => outcomes.part_in(group, log).dead_ends)
-}
-
-proof fn same_sum(a: Logs, b: Logs, amount: pure fn(SearchLog) -> Int) {
-  require every id: Id { amount_of(a.row(id), amount) == amount_of(b.row(id), amount) }
-
-  claim a.sum(amount) == b.sum(amount) by {
-    unfold a.sum(amount)
-    unfold b.sum(amount)
-  }
-
-  same_sum_of_rows(a.contents(), b.contents(), amount)
-}
-
-spec fn amount_of(row: SearchLog?, amount: pure fn(SearchLog) -> Int) -> Int {
-  if row is some(log) { amount(log) } else { 0 }
-}
-
-spec fn sum_of(rows: SpecMap<Id, SearchLog>, amount: pure fn(SearchLog) -> Int) -> Int {
-  rows.entry_list().sum(row => amount(row.value))
-}
-
-proof fn same_sum_of_rows(
-  a: SpecMap<Id, SearchLog>,
-  b: SpecMap<Id, SearchLog>,
-  amount: pure fn(SearchLog) -> Int,
-) {
-  require every id: Id { amount_of(a.get(id), amount) == amount_of(b.get(id), amount) }
-  decreases a.size() + b.size()
-
-  claim sum_of(a, amount) == sum_of(b, amount)
-
-  if a.size() + b.size() == 0 { return }
-  id = if a.size() > 0 { a.entry_list()[0].key } else { b.entry_list()[0].key }
-  same_sum_of_rows(a.without(id), b.without(id), amount)
 }
