@@ -3,6 +3,13 @@
 ## Open questions
 SPEC.md doesn't settle these. Each has the answer that the program gives today.
 
+- **May the order of arrival decide which post is refused?** It does, in two cases, so rule 3 holds
+  of the posts that were saved and not of all that were sent. Of two searches that contradict each
+  other under one id, the first is kept. And once a search id is at its quota, a click is refused
+  if it comes before the post that displays its listing, but counts if it comes after. The site
+  gets 409 in both cases. Without the quota, one search's row could grow without limit.
+- **Does a position help bookings as much as it helps clicks?** It's taken to. If it helps them
+  more, `booking_appeal` still favors the listings that were shown higher.
 - **Is a booking also a click?** No. It counts as a booking whether or not its click ever arrives,
   and no click is made up for it. But a search that led to a booking is never called a dead end.
 - **When has a search "ended"?** Clicks may come much later, so there is no cutoff. A search is
@@ -28,6 +35,8 @@ SPEC.md doesn't settle these. Each has the answer that the program gives today.
 - Ids, devices and rankers are compared byte for byte, so `Mobile` and `mobile` are two devices.
 - Queries that differ only in case or spacing are one query, which is kept in lower case. Any
   Unicode space counts, but a search that's already saved with one in its query keeps that query.
+- A search whose id has a control character, or `.` or `..` as a whole part between slashes or ends,
+  is saved and counted, but `GET /searches/ID` answers 400 for it.
 - All of the site's tokens share one set of search ids.
 - A result's position is its place in `results`, even if some above it weren't displayed.
 - Advantages are fitted for each device, from all of its rankers together. A `ranker` filter narrows
