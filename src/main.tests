@@ -129,12 +129,19 @@ test "whatever fails, what was acknowledged is kept, and a retry doesn't count t
     for count in ["shown", "clicks", "bookings"] {
       expect report.int_at("positions.0.{count}") == 1
     }
+  })
+}
 
-    quality = reader().get("/quality")
-    for figure in ["searches", "search_click_rate", "search_booking_rate"] {
-      expect quality.json_at("rankers.0.{figure}") == "1"
-    }
+test "whatever fails, the totals by query and ranker agree with what was saved" {
+  with_server(() => {
+    for id in ["s1", "s2"] { _ = post_search(id, ["a"]) }
+    _ = simulate(() => click("s1", "a"))
 
-    expect reader().get("/dead-ends?min_times=1").int_at("queries.size") == 0
+    is_saved = reader().get("/searches/s1").json_at("search.results.0.clicked") == "true"
+    report = reader().get("/dead-ends?min_times=1")
+    expect report.int_at("queries.0.searches") == 2
+    expect report.int_at("queries.0.dead_ends") == if is_saved { 1 } else { 2 }
+    expect reader().get("/quality").json_at("rankers.0.search_click_rate")
+      == if is_saved { "0.5" } else { "0" }
   })
 }
