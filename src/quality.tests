@@ -47,3 +47,18 @@ test "a ranker that has displayed nothing has no rates" {
     expect reader().get("/quality").json_at("rankers.0.search_click_rate") == "null"
   })
 }
+
+test "the better ranker still scores higher when its travelers don't scroll" {
+  with_server(() => {
+    post_swap_experiment()
+    post_traffic("v2", 48, [("gem", 24), ("plain", 3), ("fixed", 3)], depth: 1)
+
+    // Half of the device's searches displayed the second position. So the DCG is
+    // 0.25 + 0.5 / 2 / log2(3) under v1, and 0.5 + 0.25 / 2 / log2(3) under v2.
+    report = reader().get("/quality")
+    expect [0, 1].map(n => "{report.json_at("rankers.{n}.adjusted_dcg")}")
+      == ["0.407732", "0.578866"]
+    expect report.json_at("rankers.0.adjusted_mean_position") == "1.5"
+    expect report.json_at("rankers.1.adjusted_mean_position") == "1.2"
+  })
+}

@@ -47,13 +47,21 @@ fn post_action(path: Str, search: Str, listing: Str) -> Reply {
 }
 
 // Posts one ranking several times. Each listing is clicked in as many of those as `clicks` says.
-pub fn post_traffic(ranker: Str, times: Int, clicks: [(Text, Int)], device: Str = "mobile") {
+// Only the top `depth` results are displayed.
+pub fn post_traffic(
+  ranker: Str,
+  times: Int,
+  clicks: [(Text, Int)],
+  device: Str = "mobile",
+  depth: Size = 500,
+) {
   results = clicks.map(((listing, _)) => listing)
   for n in 0..times {
-    id = "{device}-{ranker}-{n}"
-    body = search_body(id, results, device: device, ranker: ranker).finish()
-    expect site().post("/searches", body).status() == 201
-    for (listing, count) in clicks {
+    id = "{device}-{ranker}-{n}" + if depth < results.size { "-top-{depth}" } else { "" }
+    body = search_body(id, results, device: device, ranker: ranker)
+      .put("displayed", results.first_items(depth))
+    expect site().post("/searches", body.finish()).status() == 201
+    for (listing, count) in clicks.first_items(depth) {
       if n < count { expect click(id, listing).status() == 201 }
     }
   }
