@@ -1,6 +1,7 @@
-// A listing doesn't look more appealing just because it was shown higher. These travelers click and
-// book exactly as often as a listing's appeal and its position's advantage say, so the reports have
-// to give those back, wherever each ranker put the listing. Nothing here fits anything.
+// A listing doesn't look more appealing just because it was shown higher, nor a ranker worse
+// because less was displayed. These travelers click and book exactly as often as a listing's appeal
+// and its position's advantage say, so the reports have to give those back. Nothing here fits
+// anything.
 import json
 import random
 import server/scenarios
@@ -39,13 +40,20 @@ fn Device.post(self, ranker: Str, shift: Size, rounds: Int) {
     for member, at in block { ranking[at] = block[(member + shift) % block.size] }
   }
 
-  for n in 0..9 * rounds {
-    id = "{@name}-{ranker}-{n}"
+  for round in 0..rounds { @post_round(ranker, round, ranking, [0, 1, 2, 3, 4, 5]) }
+}
+
+// Posts nine searches of one ranking, which display just these positions.
+fn Device.post_round(self, ranker: Str, round: Int, ranking: [Int], displayed: [Int]) {
+  for n in 0..9 {
+    id = "{@name}-{ranker}-{round}-{n}"
     body = search_body(id, ranking.map(it => "h{it}"), device: @name, ranker: ranker)
+      .put("displayed", displayed.map(at => "h{ranking[at]}"))
     expect site().post("/searches", body.finish()).status() == 201
-    for at, listing in ranking {
-      if n % 9 < @advantage[at] * @appeal[listing] { _ = click(id, "h{listing}") }
-      if n % 9 < @advantage[at] * @booking_appeal[listing] { _ = book(id, "h{listing}") }
+    for at in displayed {
+      listing = ranking[at]
+      if n < @advantage[at] * @appeal[listing] { _ = click(id, "h{listing}") }
+      if n < @advantage[at] * @booking_appeal[listing] { _ = book(id, "h{listing}") }
     }
   }
 }
@@ -100,5 +108,29 @@ test "a listing has its true appeal or none, wherever a ranker puts it" (seed: u
       device.expect_advantages()
       for filter in ["", "&ranker=v1", "&ranker=v2"] { device.expect_appeals(filter) }
     }
+  })
+}
+
+test "a ranker is scored by its order, however much of it was displayed" (seed: u64)
+    with scenarios {
+  set_time_limit(120s)
+  var rng = random.new(seed)
+  device = made_up_device(edit rng, "mobile")
+  page = List.filled_by(4, at => Int(at))
+  best = page.sorted_by(listing => -device.appeal[listing])
+  with_server(() => {
+    for ranker in ["best", "twin", "worst"] {
+      ranking = if ranker == "worst" { best.reversed() } else { best }
+      for round, depth in [page.size, rng.below(page.size)] {
+        device.post_round(ranker, round, ranking, page[..depth])
+      }
+    }
+
+    report = json.parse(reader().get("/quality").body)
+    rows = report.at("rankers").items().list()
+    gains = rows.map(row => row.at("adjusted_dcg").float())
+    means = rows.map(row => row.at("adjusted_mean_position").float())
+    expect gains[0] == gains[1] and gains[0] >= gains[2]
+    expect means[0] == means[1] and means[0] <= means[2]
   })
 }
