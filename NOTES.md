@@ -3,6 +3,9 @@
 ## Open questions
 SPEC.md doesn't settle these. Each has the answer that the program gives today.
 
+- **Should a ranker lose by returning fewer results?** It doesn't in `adjusted_dcg`, since a site may
+  post only the results that it displayed, and so a short list looks like one that wasn't scrolled.
+  It shows in `search_click_rate`, which isn't adjusted for how much was displayed.
 - **May the order of arrival decide which post is refused?** It does, in two cases, so rule 3 holds
   of the posts that were saved and not of all that were sent. Of two searches that contradict each
   other under one id, the first is kept. And once a search id is at its quota, a click is refused

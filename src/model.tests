@@ -165,7 +165,18 @@ fn searches_with(showings: [Showing], test: fn(Showing) -> Bool) -> Int {
   Set.of(showings.filter(test).map(it => it.search.id)).size
 }
 
-fn expect_quality(filters: Str, searches: Int, showings: [Showing], fit: Fit) {
+fn click_rate_at(position: Int, showings: [Showing]) -> F64? {
+  here = showings.filter(it => it.position == position)
+  share(F64(here.count(it => it.is_clicked)), F64(here.size))
+}
+
+fn expect_quality(
+  filters: Str,
+  searches: Int,
+  showings: [Showing],
+  on_device: [Showing],
+  fit: Fit,
+) {
   report = json.parse(reader().get("/quality?{filters}").body)
   rows = report.at("rankers").items().list()
   expect rows.size == min(searches, 1)
@@ -181,16 +192,23 @@ fn expect_quality(filters: Str, searches: Int, showings: [Showing], fit: Fit) {
   expect_figure(row.at("search_booking_rate"), share(F64(booked), F64(displayed)))
 
   used = showings.filter(it => fit.weight(it.position) is not none)
-  clicks = showings.filter(it => it.is_clicked).filter_map(it => {
-    some((F64(it.position), 1.0 / (try fit.weight(it.position))))
+
+  // Each of the device's showings gets the part of a click that this ranker gets at its position.
+  clicks = on_device.filter_map(showing => {
+    rate = click_rate_at(showing.position, showings) else click_rate_at(showing.position, on_device)
+    some((F64(showing.position), (try rate) / (try fit.weight(showing.position))))
   })
 
   gain = clicks.sum(((position, weight)) => weight / (position + 1.0).log2())
+  dcg = share(gain, F64(searches_with(on_device, _ => true)))
   mean = share(clicks.sum(((position, weight)) => position * weight), clicks.sum(it => it.1))
   expect row.at("baseline_position").opt_int() == fit.baseline
-  expect row.at("adjusted_clicks").int() == clicks.size
-  expect_figure(row.at("adjusted_dcg"), if used.is_empty() { none } else { gain / F64(displayed) })
-  expect_figure(row.at("adjusted_mean_position"), mean)
+  expect row.at("adjusted_clicks").int() == used.count(it => it.is_clicked)
+  expect_figure(row.at("adjusted_dcg"), if used.is_empty() { none } else { dcg })
+  expect_figure(
+    row.at("adjusted_mean_position"),
+    if used.any(it => it.is_clicked) { mean } else { none },
+  )
 }
 
 data DeadEnd is json.Json { query: Text, searches: Int, dead_ends: Int, nothing_displayed: Int }
@@ -229,7 +247,7 @@ fn expect_reports_to_match(accepted: [Post]) {
       own = on_device.filter(it => it.search.ranker == ranker)
       count = searches.count(it => it.device == device and it.ranker == ranker)
       expect_appeal(filters, own, fit)
-      expect_quality(filters, count, own, fit)
+      expect_quality(filters, count, own, on_device, fit)
     }
   }
 }

@@ -2,6 +2,9 @@
 //
 // A click at a position with a quarter of the baseline's advantage stands for four clicks there.
 // Weighted like that, clicks say where a ranker puts the appealing listings.
+//
+// A result that wasn't displayed mustn't count as ignored. So a ranker is judged by its click rate
+// at each position, as if it had displayed that position as often as the whole device did.
 import json { Json }
 import server/http { Request }
 import server/verbs { Verbs }
@@ -28,7 +31,7 @@ data Row {
   search_click_rate: F64?,
   search_booking_rate: F64?,
   baseline_position: Size?,
-  adjusted_clicks: Int,  // The clicks on the scale, which are all that the next two are made from.
+  adjusted_clicks: Int,  // The ranker's clicks on the scale.
   adjusted_dcg: F64?,
   adjusted_mean_position: F64?,
 }
@@ -63,32 +66,71 @@ fn rows_for(state: State, device: Label, rankers: [Label]) -> List<Row> {
 
   scale = Scale.on_device(state.tallies, device)
   sums = sums_by_ranker(state.tallies, device, scale)
+  traffic = traffic_on(state, device, sums)
   rankers.map(ranker => {
     ended = state.by_ranker.get((device, ranker)) else panic("the ranker came from this table")
-    row(device, ranker, ended, sums.get(ranker) else Sums {}, scale)
+    row(device, ranker, ended, sums.get(ranker) else Sums {}, traffic, scale)
   })
 }
 
+// One ranker's tallies on a device.
 type Sums {
   all: Counts = Counts {},
   on_scale: Counts = Counts {},
-  // Over the clicks on the scale: their weights, and those times each position or its discount.
-  weight: F64 = 0.0,
-  weighted_position: F64 = 0.0,
-  gain: F64 = 0.0,
+  by_position: Map<Position, Counts> = Map(),
 }
 
 fn Sums.add(edit self, position: Position, counts: Counts, scale: Scale) {
-  // A position that's off the scale adds nothing to any adjusted figure.
-  claim if not scale.has(position) { identical(self, Sums { ..old self, all: @all }) }
-
   @all = @all.plus(counts)
+  if scale.advantages[position] is not none { @on_scale = @on_scale.plus(counts) }
+  add_at(edit @by_position, position, counts)
+}
 
-  weight = F64(counts.clicks) / (scale.advantages[position] else return)
-  @on_scale = @on_scale.plus(counts)
-  @weight += weight
-  @weighted_position += weight * F64(position)
+fn add_at(edit by_position: Map<Position, Counts>, position: Position, counts: Counts) {
+  edit total = by_position.get_or_insert(position, Counts {})
+  total = total.plus(counts)
+}
+
+// The searches that displayed anything on a device, under all of its rankers.
+type Traffic { searches: Int = 0, by_position: Map<Position, Counts> = Map() }
+
+fn traffic_on(state: State, device: Label, sums: Map<Text, Sums>) -> Traffic {
+  var traffic = Traffic {}
+  for ended in state.by_ranker.all().under(device).values() {
+    traffic.searches += ended.searches - ended.nothing_displayed
+  }
+
+  for _, own in sums {
+    for position, counts in own.by_position { add_at(edit traffic.by_position, position, counts) }
+  }
+
+  traffic
+}
+
+// Over the clicks on the scale: their weights, and those times each position or its discount.
+type Weights { total: F64 = 0.0, times_position: F64 = 0.0, gain: F64 = 0.0 }
+
+fn Weights.add(edit self, position: Position, clicks: F64, scale: Scale) {
+  // A position that's off the scale adds nothing to any adjusted figure.
+  claim if not scale.has(position) { identical(self, old self) }
+
+  weight = clicks / (scale.advantages[position] else return)
+  @total += weight
+  @times_position += weight * F64(position)
   @gain += weight / F64(position + 1).log2()
+}
+
+// Weighs the clicks that this ranker would have had from all of the device's traffic.
+fn Sums.weights(self, traffic: Traffic, scale: Scale) -> Weights {
+  var weights = Weights {}
+  for position, on_device in traffic.by_position {
+    // Where the ranker displayed nothing, it's taken to be no better or worse than the rest.
+    seen = @by_position.get(position) else on_device
+    click_rate = F64(seen.clicks) / F64(seen.shown)
+    weights.add(position, click_rate * F64(on_device.shown), scale)
+  }
+
+  weights
 }
 
 fn sums_by_ranker(table: Tallies, device: Label, scale: Scale) -> Map<Text, Sums> {
@@ -133,8 +175,18 @@ fn sums_by_ranker(table: Tallies, device: Label, scale: Scale) -> Map<Text, Sums
   found
 }
 
-fn row(device: Label, ranker: Label, ended: Outcomes, sums: Sums, scale: Scale) -> Row {
+fn row(
+  device: Label,
+  ranker: Label,
+  ended: Outcomes,
+  sums: Sums,
+  traffic: Traffic,
+  scale: Scale,
+) -> Row {
   displayed = F64(ended.searches - ended.nothing_displayed)
+  weights = sums.weights(traffic, scale)
+  dcg = ratio(weights.gain, F64(traffic.searches))
+  mean_position = ratio(weights.times_position, weights.total)
 
   Row {
     device,
@@ -147,8 +199,8 @@ fn row(device: Label, ranker: Label, ended: Outcomes, sums: Sums, scale: Scale) 
     search_booking_rate: ratio(F64(ended.with_booking), displayed),
     baseline_position: scale.baseline,
     adjusted_clicks: sums.on_scale.clicks,
-    adjusted_dcg: if sums.on_scale.shown > 0 { ratio(sums.gain, displayed) } else { none },
-    adjusted_mean_position: ratio(sums.weighted_position, sums.weight),
+    adjusted_dcg: if sums.on_scale.shown > 0 { dcg } else { none },
+    adjusted_mean_position: if sums.on_scale.clicks > 0 { mean_position } else { none },
   }
 }
 
@@ -163,7 +215,7 @@ spec fn Row.is_on(self, scale: Scale, table: Tallies) -> Bool {
     and (not has_figure or has_tally_to_use(table, @device, @ranker, scale))
 }
 
-spec fn Sums.is_unadjusted(self) -> Bool { @on_scale.shown == 0 and @weight == 0.0 }
+spec fn Sums.is_unadjusted(self) -> Bool { @on_scale.shown == 0 and @on_scale.clicks == 0 }
 
 spec fn is_used(key: Key, device: Label, ranker: Label, scale: Scale) -> Bool {
   key.0 == device and key.3 == ranker and scale.has(key.2)

@@ -62,3 +62,13 @@ test "the better ranker still scores higher when its travelers don't scroll" {
     expect report.json_at("rankers.1.adjusted_mean_position") == "1.2"
   })
 }
+
+test "a position that a ranker never displayed counts neither for it nor against it" {
+  with_server(() => {
+    post_swap_experiment()
+    post_traffic("v3", 48, [("gem", 24), ("plain", 3)], depth: 1)
+
+    // The second position's appeal is 5 / 12 under the others: 0.5 + 5 / 12 / 2 / log2(3).
+    expect reader().get("/quality?ranker=v3").json_at("rankers.0.adjusted_dcg") == "0.631444"
+  })
+}
