@@ -57,3 +57,14 @@ test "the better listing has more appeal, even under a ranker that hides it" wit
     expect appeal_of("&ranker=v9").int_at("total") == 0
   })
 }
+
+test "min_shown keeps one lucky showing off the top of the list" {
+  histories = [
+    history("good", [(1, 100, 40), (2, 100, 20)]),
+    history("dud", [(2, 1, 1), (3, 200, 0)]),
+  ]
+
+  wanted = Wanted { device: "mobile", ranker: none, listing: none, min_shown: 200 }
+  found = ranked(histories, Scale.of(advantage.estimate(histories)), wanted)
+  expect found.listings.map(it => it.listing) == ["good"] and found.total == 1
+}
