@@ -49,6 +49,7 @@ fn report(table: Tallies, wanted: Wanted) -> Report {
   spec allowed = Scale.on_device(table, wanted.device)
   claim allowed.is_connected(table, wanted.device)
   claim result.is_made_from(tallies.histories(table, wanted.device, wanted.ranker), allowed)
+  claim result.rests_on(wanted.min_shown)
 
   // The advantages come from every ranker, since listings mostly move when the ranker changes.
   var histories = tallies.histories(table, wanted.device)
@@ -62,6 +63,7 @@ fn report(table: Tallies, wanted: Wanted) -> Report {
 
 fn ranked(histories: [History], scale: Scale, wanted: Wanted) -> Report {
   claim result.is_made_from(histories, scale)
+  claim result.rests_on(wanted.min_shown)
 
   var rows = List<Row>()
   for history in histories {
@@ -111,6 +113,11 @@ spec fn Report.is_made_from(self, histories: [History], scale: Scale) -> Bool {
   @baseline_position == scale.baseline and every it in @listings {
     any history in histories { it.is_made_from(history, scale) }
   }
+}
+
+// Whether each appeal is made from at least this many showings.
+spec fn Report.rests_on(self, showings: Int) -> Bool {
+  every it in @listings { it.appeal is none or it.adjusted_shown >= showings }
 }
 
 spec fn Row.is_made_from(self, history: History, scale: Scale) -> Bool {
