@@ -69,7 +69,8 @@ fn ranked(histories: [History], scale: Scale, wanted: Wanted) -> Report {
   for history in histories {
     if wanted.listing is some(listing) and listing != history.listing { continue }
     found = row(history, scale)
-    if found.shown >= wanted.min_shown { rows.push(found) }
+    showings = if found.appeal is none { found.shown } else { found.adjusted_shown }
+    if showings >= wanted.min_shown { rows.push(found) }
   }
 
   // Ties stay in the order of their ids.
