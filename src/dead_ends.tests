@@ -62,3 +62,11 @@ test "any kind of space separates a query's words" {
       == `[{"query":"東京 ホテル","searches":4,"dead_ends":4,"nothing_displayed":0}]`
   })
 }
+
+test "a Turkish name is one query in either case" {
+  with_server(() => {
+    for n, query in ["İstanbul", "istanbul", "DİYARBAKIR", "Diyarbakır"] { search("s{n}", query) }
+    expect dead_ends().int_at("queries.size") == 2
+    expect dead_ends().text_at("queries.1.query") == "istanbul"
+  })
+}
