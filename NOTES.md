@@ -37,7 +37,7 @@ SPEC.md doesn't settle these. Each has the answer that the program gives today.
 ## Other rules that a user would notice
 - Ids, devices and rankers are compared byte for byte, so `Mobile` and `mobile` are two devices.
 - Queries that differ only in case or spacing are one query, which is kept in lower case. Any
-  Unicode space counts, but a search that's already saved with one in its query keeps that query.
+  Unicode space counts as a space, and the Turkish İ and ı count as i.
 - A search whose id has a control character, or `.` or `..` as a whole part between slashes or ends,
   is saved and counted, but `GET /searches/ID` answers 400 for it.
 - All of the site's tokens share one set of search ids.

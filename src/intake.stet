@@ -51,8 +51,11 @@ fn PostedSearch.search(self) -> Search {
 
 // Queries that differ only in case or spacing are the same query.
 fn query_key(typed: Str) -> Text {
+  // Turkish pairs İ with i and I with ı, and other languages pair I with i, so all four are one.
+  folded = unicode.nfc(unicode.name_key(typed).replace("ı", "i").replace("i\u{307}", "i"))
+
   var spaced = ""
-  for char in unicode.name_key(typed).chars {
+  for char in folded.chars {
     spaced.push_char(if char.is_space() { ' ' } else { char })
   }
 
@@ -61,8 +64,8 @@ fn query_key(typed: Str) -> Text {
 
 expect query_key("  Hotels \t in  ZÜRICH ") == "hotels in zürich"
 
-// Some saved queries are from when only ASCII spaces were merged. A later page of such a search
-// takes the saved spelling, so that it isn't refused as a different search.
+// Some saved queries are from when fewer spellings were merged. A later page of such a search takes
+// the saved spelling, so that it isn't refused as a different search.
 fn spelled_as_saved(take search: Search, saved: Search?) -> Search {
   if saved is some(first) and query_key(first.query) == search.query { search.query = first.query }
   search
