@@ -1,5 +1,6 @@
 import server/scenarios
 import ./scenes { click, post_search, reader, with_server }
+import ./searches
 
 with scenarios
 
@@ -16,4 +17,8 @@ test "a search can be looked up even if its id can't be in a path" {
     for id in [".", "..", "eu/../1", `..\1`, "visit\t1", "a\0b"] { expect_to_look_up(id) }
     expect reader().get("/searches?id=other").status() == 404
   })
+}
+
+test "a search can be looked up by any id that it can be saved under" (id: searches.Id) {
+  with_server(() => expect_to_look_up(id))
 }
