@@ -38,8 +38,6 @@ SPEC.md doesn't settle these. Each has the answer that the program gives today.
 - Ids, devices and rankers are compared byte for byte, so `Mobile` and `mobile` are two devices.
 - Queries that differ only in case or spacing are one query, which is kept in lower case. Any
   Unicode space counts as a space, and the Turkish İ and ı count as i.
-- A search whose id has a control character, or `.` or `..` as a whole part between slashes or ends,
-  is saved and counted, but `GET /searches/ID` answers 400 for it.
 - All of the site's tokens share one set of search ids.
 - A result's position is its place in `results`, even if some above it weren't displayed.
 - Advantages are fitted for each device, from all of its rankers together. A `ranker` filter narrows

@@ -1,4 +1,4 @@
-// The route that shows how one search was joined to its clicks and bookings.
+// The routes that show how one search was joined to its clicks and bookings.
 import error
 import json { Json }
 import server/http { Request, WithSlashes }
@@ -8,7 +8,14 @@ import ./join { SearchLog }
 import ./searches { Id }
 import ./state { database }
 
-pub fn add_routes(edit router: http.Router<Text>) { router.read("GET /searches/:id*", show) }
+pub fn add_routes(edit router: http.Router<Text>) {
+  router.read("GET /searches/:id*", show_by_path)
+
+  // Some ids can't be in a path, such as ".." or one with a tab.
+  router.read("GET /searches", show)
+}
+
+data Wanted is http.Query { id: Id }
 
 data ResultView { position: Int, listing: Id, displayed: Bool, clicked: Bool, booked: Bool }
 data SearchView { query: Text, device: Text, ranker: Text, results: List<ResultView> }
@@ -16,9 +23,12 @@ data SearchView { query: Text, device: Text, ranker: Text, results: List<ResultV
 data LogView { search: SearchView?, uncounted_clicks: List<Id>, uncounted_bookings: List<Id> }
 LogView is Json { writes_null = true }
 
-fn show(_: Reader, request: Request, id: WithSlashes) -> LogView {
-  key = error.found(Id.of(id.text))
-  log = error.found(database.read(request, state => state.logs.get(key)))
+fn show_by_path(reader: Reader, request: Request, id: WithSlashes) -> LogView {
+  show(reader, request, Wanted { id: error.found(Id.of(id.text)) })
+}
+
+fn show(_: Reader, request: Request, wanted: Wanted) -> LogView {
+  log = error.found(database.read(request, state => state.logs.get(wanted.id)))
 
   LogView {
     search: search_view(log),
