@@ -146,3 +146,12 @@ test "whatever fails, the totals by query and ranker agree with what was saved" 
       == if is_saved { "0.5" } else { "0" }
   })
 }
+
+test "the server won't start with a reader's token that could also post" {
+  shared = [
+    "SITE_TOKENS=web:one-token-for-both-lists", "READER_TOKENS=ann:one-token-for-both-lists",
+  ]
+  scenarios.run(main, autostart: false, settings: shared, () => {
+    expect scenarios.start_command("").wait_for_exit(5s) == 2
+  })
+}
