@@ -1,5 +1,6 @@
 // Who may call: the site, which only posts, and the engineers and analysts, who only read.
 import error
+import settings
 import server/auth
 import server/config
 import server/http { SignedIn }
@@ -11,10 +12,13 @@ const site_role = 1
 pub type Tokens { site: config.Tokens, readers: config.Tokens }
 
 pub fn tokens_from_env() -> Tokens {
-  Tokens {
-    site: config.tokens_from_env("SITE_TOKENS"),
-    readers: config.tokens_from_env("READER_TOKENS"),
+  site = config.tokens_from_env("SITE_TOKENS")
+  readers = config.tokens_from_env("READER_TOKENS")
+  if readers.overlaps(site) {
+    fail settings.invalid("READER_TOKENS", "has a token that's also in SITE_TOKENS")
   }
+
+  Tokens { site, readers }
 }
 
 pub fn Tokens.sign_in(self, request: http.SignInRequest) -> auth.SignIn<Text> {
