@@ -22,6 +22,10 @@ SPEC.md doesn't settle these. Each has the answer that the program gives today.
 - **Is a listing's appeal the same for every query?** It's taken to be, on each device. If a ranker
   shows a listing high for the queries that it suits and low for others, the top positions'
   advantage is overstated. Shuffling some results, or running two rankers side by side, reduces that.
+- **Should older searches' queries be respelled?** They aren't, since a saved search never changes.
+  One that was saved with İ, ı or a non-ASCII space kept apart has its own row in `/dead-ends`.
+- **Must the pages of a report agree with each other?** They needn't. Each shows the data as it is
+  then, so a row that moves between two reads may be on both pages, or on neither.
 - **How long is data kept?** For good, including a click whose search never arrives.
 
 ## Rules that must always hold
