@@ -1,42 +1,22 @@
 # Notes
 
 ## Open questions
-SPEC.md doesn't settle these. Each has the answer that the program gives today.
-
-- **Should a ranker lose by returning fewer results?** It doesn't in `adjusted_dcg`, since a site may
-  post only the results that it displayed, and so a short list looks like one that wasn't scrolled.
-  It shows in `search_click_rate`, which isn't adjusted for how much was displayed.
-- **May the order of arrival decide which post is refused?** It does, in two cases, so rule 3 holds
-  of the posts that were saved and not of all that were sent. Of two searches that contradict each
-  other under one id, the first is kept. And once a search id is at its quota, a click is refused
-  if it comes before the post that displays its listing, but counts if it comes after. The site
-  gets 409 in both cases. Without the quota, one search's row could grow without limit.
-- **Does a position help bookings as much as it helps clicks?** It's taken to. If it helps them
-  more, `booking_appeal` still favors the listings that were shown higher.
-- **Is a booking also a click?** No. It counts as a booking whether or not its click ever arrives,
-  and no click is made up for it. But a search that led to a booking is never called a dead end.
-- **When has a search "ended"?** Clicks may come much later, so there is no cutoff. A search is
-  without a click from when it's posted until its first click or booking counts.
-- **Can one search have the same listing twice,** as an advertisement and as a result? No. A click
-  couldn't be given to one of the two positions, so such a search is refused.
-- **Is a listing's appeal the same for every query?** It's taken to be, on each device. If a ranker
-  shows a listing high for the queries that it suits and low for others, the top positions'
-  advantage is overstated. Shuffling some results, or running two rankers side by side, reduces that.
-- **Should older searches' queries be respelled?** They aren't, since a saved search never changes.
-  One that was saved with İ, ı or a non-ASCII space kept apart has its own row in `/dead-ends`.
-- **Must the pages of a report agree with each other?** They needn't. Each shows the data as it is
-  then, so a row that moves between two reads may be on both pages, or on neither.
-- **How long is data kept?** For good, including a click whose search never arrives.
+None.
 
 ## Rules that must always hold
 1. A click or a booking counts only for a listing that was shown in that search.
 2. It counts at most once, however often it's sent.
-3. Nothing that I was told is saved gets lost, and the order in which things arrive doesn't change
-   the reports.
+3. Nothing that I was told is saved gets lost, and the order in which the accepted posts arrive
+   doesn't change the reports.
 4. A result that was never displayed doesn't count as ignored.
 5. Positions with no shared listings to connect them are never compared.
 6. A listing doesn't look more appealing just because it was shown higher.
 7. Only the site can post, and only engineers and analysts can read.
+8. A report on a range is just what it would be if only that range's searches, with their clicks and
+   bookings, had been posted.
+9. A search counts on one day at most, with all of its clicks and bookings, whatever order the
+   accepted posts came in. So a ranker's daily counts add up to its counts in `/quality` for the
+   same range.
 
 ## Other rules that a user would notice
 - Ids, devices and rankers are compared byte for byte, so `Mobile` and `mobile` are two devices.
@@ -53,3 +33,26 @@ SPEC.md doesn't settle these. Each has the answer that the program gives today.
 - If two groups of positions have the same number of clicks, the higher one gives the baseline.
 - Estimates and rates are rounded to six significant digits.
 - A page has 100 rows unless `limit` says otherwise, and 1,000 at most.
+- The order of arrival can decide which post gets 409. Of two searches that contradict each other,
+  the first is kept. At the quota, a click is refused before the post that displays its listing, and
+  counts after it.
+- A ranker doesn't lose `adjusted_dcg` by returning fewer results. That shows in
+  `search_click_rate`, which isn't adjusted for how much was displayed.
+- A booking isn't a click, and counts whether or not its click arrives. But a search that led to a
+  booking is never a dead end.
+- There's no cutoff for clicks. A search is a dead end until its first click or booking counts.
+- A search that has the same listing twice is refused.
+- A saved query is never respelled. One that was saved with İ, ı or a non-ASCII space kept apart has
+  its own row in `/dead-ends`.
+- Each page of a report shows the data as it is then, so a row that moves between two reads may be
+  on both pages, or on neither.
+- Data is kept for good, including a click whose search never arrives.
+- A search's day is the earliest UTC date that its accepted posts gave, in the years 2000 to 2099.
+  Its clicks and bookings move with it. With no time it's undated, and is in no range.
+- A `time` follows RFC 3339's own grammar, so a space for the T, or an offset such as +0100, gets
+  400. A leap second belongs to the day that it ends.
+- A range includes both of its ends, which may be dates outside 2000 to 2099.
+- A report gives 400 for a bad date, for `since` after `until`, and for a parameter that it doesn't
+  take, even an empty one. So does `/dead-ends` for a `from` that begins like YYYY-MM-DD. Any other
+  `from` that isn't a page's `next` gives the first page.
+- `/daily` scores each ranker on each day as a ranker of its own, against the whole range.
