@@ -4,6 +4,7 @@ import json { Json }
 import server/http { Request, WithSlashes }
 import server/verbs { Verbs }
 import ./callers { Reader }
+import ./days { Day }
 import ./join { SearchLog }
 import ./searches { Id }
 import ./state { database }
@@ -18,7 +19,9 @@ pub fn add_routes(edit router: http.Router<Text>) {
 data Wanted is http.Query { id: Id }
 
 data ResultView { position: Int, listing: Id, displayed: Bool, clicked: Bool, booked: Bool }
-data SearchView { query: Text, device: Text, ranker: Text, results: List<ResultView> }
+
+data SearchView { query: Text, day: Day?, device: Text, ranker: Text, results: List<ResultView> }
+SearchView is Json { writes_null = true }
 
 data LogView { search: SearchView?, uncounted_clicks: List<Id>, uncounted_bookings: List<Id> }
 LogView is Json { writes_null = true }
@@ -51,7 +54,13 @@ fn search_view(log: SearchLog) -> SearchView? {
     })
   }
 
-  SearchView { query: search.query, device: search.device, ranker: search.ranker, results }
+  SearchView {
+    query: search.query,
+    day: search.day,
+    device: search.device,
+    ranker: search.ranker,
+    results,
+  }
 }
 
 fn uncounted(log: SearchLog, listings: Set<Id>) -> List<Id> {

@@ -6,6 +6,7 @@ import server/http { Request, Response }
 import server/rules
 import server/verbs { Verbs }
 import ./callers { Site }
+import ./days { Day }
 import ./join { Action }
 import ./posts { Post }
 import ./searches { Id, Label, Ranking, Search }
@@ -29,6 +30,7 @@ data PostedSearch {
   ranker: Label,
   results: Ranking,
   displayed: List<Id>?,  // If it's left out, all of the results were.
+  time: Text?,
 }
 
 // Some clients write an empty list as null, which mustn't be taken for "all were displayed".
@@ -46,7 +48,18 @@ fn PostedSearch.search(self) -> Search {
     ranker: @ranker,
     results: @results,
     displayed,
+    day: @day(),
   }
+}
+
+fn PostedSearch.day(self) -> Day? {
+  day = days.of_timestamp(try @time)
+  if day is none {
+    problem = error.bad_request("must be an RFC 3339 timestamp in the years 2000 to 2099, in UTC")
+    fail error.with_field(problem, "time")
+  }
+
+  day
 }
 
 // Queries that differ only in case or spacing are the same query.

@@ -1,7 +1,7 @@
 // These tests run the real server on a simulated network, disk and clock.
 import tasks
 import server/scenarios { anonymous, move_clock, power_loss, start }
-import ./scenes { book, click, post_search, reader, search_body, site, with_server }
+import ./scenes { book, click, post_search, post_search_at, reader, search_body, site, with_server }
 
 with scenarios
 
@@ -27,6 +27,47 @@ test "a search that makes no sense is refused" {
     expect site().post("/searches", stray.replace(`["b"]`, "null")).status() == 400
 
     expect post_search("s1", List.filled_by(500, n => "h{n}")).status() == 201
+  })
+}
+
+fn day_of(id: Str) -> Text { reader().get("/searches/{id}").json_at("search.day") }
+
+test "a search's day is the earliest that an accepted post gave" {
+  with_server(() => {
+    expect post_search("u1", ["a"]).status() == 201 and day_of("u1") == "null"
+    expect post_search_at("2027-01-06T00:10:00Z", "u1", ["a"]).status() == 200
+    expect day_of("u1") == `"2027-01-06"`
+
+    for time in ["2027-01-05T23:59:59.500Z", "2027-01-07T08:00:00Z"] {
+      expect post_search_at(time, "u1", ["a"]).status() == 200 and day_of("u1") == `"2027-01-05"`
+    }
+
+    expect post_search("u1", ["a"]).status() == 200
+    expect post_search_at("2027-01-01T00:00:00Z", "u1", ["b"]).status() == 409
+    power_loss()
+    start([])
+    expect day_of("u1") == `"2027-01-05"`
+  })
+}
+
+test "a post with a bad time saves nothing" {
+  with_server(() => {
+    for time in ["2027-01-05", "2027-01-05T10:00:00", "2000-01-01T00:30:00+01:00", ""] {
+      refused = post_search_at(time, "s1", ["a"])
+      expect refused.status() == 400 and refused.text_at("field") == "time"
+    }
+
+    for value in ["null", "1799000000"] {
+      body = search_body("s1", ["a"]).put("time", "?").finish().replace(`"?"`, value)
+      expect site().post("/searches", body).status() == 400
+    }
+
+    for path in ["/clicks", "/bookings"] {
+      action = `{"search":"s1","listing":"a","time":"2027-01-05T10:00:00Z"}`
+      expect site().post(path, action).status() == 400
+    }
+
+    expect reader().get("/searches/s1").status() == 404
   })
 }
 

@@ -72,7 +72,11 @@ pub spec fn make_up_log(posts: [Post], id: Id, log: SearchLog) -> Bool {
     }
   }
 
-  has_the_actions and has_each_search and has_posted_results and shows_no_more
+  has_a_posted_day = any post in posts {
+    post is :search(of, posted) and of == id and posted.day == kept.day
+  }
+
+  has_the_actions and has_each_search and has_posted_results and shows_no_more and has_a_posted_day
 }
 
 // Two servers that accepted the same posts, in any order and with any repeats, have the same logs

@@ -38,6 +38,10 @@ pub fn post_search(id: Str, results: [Text]) -> Reply {
   site().post("/searches", search_body(id, results).finish())
 }
 
+pub fn post_search_at(time: Str, id: Str, results: [Text]) -> Reply {
+  site().post("/searches", search_body(id, results).put("time", time).finish())
+}
+
 pub fn click(search: Str, listing: Str) -> Reply { post_action("/clicks", search, listing) }
 
 pub fn book(search: Str, listing: Str) -> Reply { post_action("/bookings", search, listing) }

@@ -1,4 +1,5 @@
 // What the site says that it showed in one search.
+import ./days { Day }
 
 pub const max_results = 500
 
@@ -26,6 +27,7 @@ pub data Search {
   ranker: Label,
   results: Ranking,
   displayed: Set<Id>,  // The results that reached the screen.
+  day: Day? = none,    // The earliest that any post gave.
 } where displayed.all(listing => results.has(listing))
 
 // Returns whether this says all that an earlier version of the search said.
@@ -36,6 +38,7 @@ pub fn Search.extends(self, earlier: Search) -> Bool {
     and earlier.results.size <= @results.size
     and @results[..earlier.results.size] == earlier.results[..]
     and @displayed.has_all(earlier.displayed)
+    and days.is_as_early(@day, earlier.day)
 }
 
 // Combines two posts of one search, as when the traveler has scrolled or turned the page. Either
@@ -58,6 +61,13 @@ pub fn Search.merged(self, other: Search) -> Search? {
     }
   }
 
+  // The day is one that a post gave, and neither gave an earlier one.
+  claim if result is some(both) {
+    (both.day == @day or both.day == other.day) and every given in [@day, other.day] {
+      if given is some(day) { both.day is some(kept) and kept <= day }
+    }
+  }
+
   if @query != other.query or @device != other.device or @ranker != other.ranker { return none }
   common = min(@results.size, other.results.size)
   if @results[..common] != other.results[..common] { return none }
@@ -66,5 +76,6 @@ pub fn Search.merged(self, other: Search) -> Search? {
     ..self,
     results: if other.results.size > common { other.results } else { @results },
     displayed: @displayed.union(other.displayed),
+    day: if days.is_as_early(@day, other.day) { @day } else { other.day },
   }
 }

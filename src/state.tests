@@ -1,5 +1,6 @@
 // Most of these tests break a rule in `State.rules` on purpose, so that it's noticed if the rule is
 // weakened.
+import time { Date }
 import ./join { Action, Counts }
 import ./outcomes { Outcomes }
 import ./searches { Search }
@@ -46,6 +47,20 @@ test "nothing that was posted is lost or changed" {
   )
 
   expect breaks(state_with(log), state_with(damaged), "nothing that was posted is lost or changed")
+}
+
+fn dated(day: Str) -> SearchLog {
+  SearchLog { search: Search { ..search, day: Date.parse(day) } }
+}
+
+test "a search's day can only get earlier" {
+  before = state_with(dated("2027-01-05"))
+  var after = copy before
+  after.save("s1", dated("2027-01-04"))
+  expect is_allowed(before, after)
+
+  damaged = each(dated("2027-01-06"), SearchLog { search })
+  expect breaks(before, state_with(damaged), "nothing that was posted is lost or changed")
 }
 
 test "the tallies move by as much as the logs" {

@@ -1,0 +1,24 @@
+// The days that searches are dated by.
+import time { Date }
+
+// A date in UTC.
+pub type Day = Date where 2000 <= it.year <= 2099
+
+// Returns none unless it's an RFC 3339 timestamp that falls on a Day.
+pub fn of_timestamp(text: Str) -> Day? {
+  moment = try time.parse(text)
+
+  // The parser also takes a space for the T, and offsets such as +01 and +0100.
+  has_zone = text[text.size - 1] is 'Z' | 'z' or text[text.size - 3] == ':'
+  if text[10] == ' ' or not has_zone { return none }
+
+  // It reads a leap second as the next second, which is on the next day.
+  is_leap_second = text[17] == '6'
+  Day.of(time.date(if is_leap_second { moment - 1s } else { moment }))
+}
+
+// Whether `day` is known, and is no later than `other`, wherever `other` is known.
+pub fn is_as_early(day: Day?, other: Day?) -> Bool {
+  latest = other else return true
+  day is some(known) and known <= latest
+}
