@@ -5,6 +5,19 @@ import ./outcomes { Group, Outcomes }
 import ./state { State }
 import ./tallies { Key }
 
+pub fn days_follow(before: State, after: State) -> Bool {
+  are_moved = after.logs.all_changes(before.logs, (id, was, now) => {
+    (from, to) = (was?.day(), now?.day())
+    has_left = if from is some(day) { not after.by_day.has((day, id)) } else { true }
+    has_arrived = if to is some(day) { after.by_day.has((day, id)) } else { true }
+    from == to or (has_left and has_arrived)
+  })
+
+  are_moved and after.by_day.all_changes(before.by_day, ((day, id), _, now) => {
+    (now is not none) == (after.logs.get(id)?.day() == day)
+  })
+}
+
 pub fn tallies_follow(before: State, after: State) -> Bool {
   var owed = Map<Key, Counts>()
   _ = after.logs.all_changes(before.logs, (_, was, now) => {

@@ -22,3 +22,8 @@ pub fn is_as_early(day: Day?, other: Day?) -> Bool {
   latest = other else return true
   day is some(known) and known <= latest
 }
+
+// The days that a report is about, including both ends. With neither end, it's about all searches.
+pub data Range { since: Date? = none, until: Date? = none }
+
+pub fn Range.is_everything(self) -> Bool { @since is none and @until is none }

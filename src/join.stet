@@ -1,6 +1,7 @@
 // Joins a search to its clicks and bookings. All that's posted under a search's id is kept in sets,
 // and what counts is worked out from those, so neither repeats nor the order of arrival matter.
 import json { Json }
+import ./days { Day }
 import ./searches { Id, Search }
 
 // A search id's quota of listings with a click, and of listings with a booking.
@@ -14,6 +15,9 @@ pub data SearchLog {
   clicked: Set<Id> = Set(),
   booked: Set<Id> = Set(),
 }
+
+// Clicks and bookings have no day of their own. They belong to their search's.
+pub fn SearchLog.day(self) -> Day? { @search?.day }
 
 pub type Refusal = different_search | over_quota
 

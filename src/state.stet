@@ -1,7 +1,9 @@
 // The stored data, and the rules that every change to it follows.
+import time { Date }
 import server/saved_state { Tx }
 import server/store
 import ./audit
+import ./days { Range }
 import ./join { SearchLog }
 import ./outcomes
 import ./posts { Post }
@@ -12,6 +14,8 @@ import ./tallies { Tallies }
 pub type State {
   // By search id. This only grows, so it's on disk.
   pub readonly logs: store.Table<Id, SearchLog, store.OnDisk> = store.Table(),
+  // Each dated search, under its day.
+  pub readonly by_day: store.Table<(Date, Id), (), store.OnDisk> = store.Table(),
   pub readonly tallies: Tallies = store.Table(),
   pub readonly by_ranker: outcomes.ByRanker = store.Table(),
   pub readonly by_query: outcomes.ByQuery = store.Table(),
@@ -56,14 +60,29 @@ fn State.save(edit self, id: Id, log: SearchLog) {
   was = @logs.get(id) else SearchLog {}
   if log == was { return }
   @logs.put(id, log)
+  if was.day() != log.day() {
+    if was.day() is some(day) { @by_day.remove((day, id)) }
+    if log.day() is some(day) { @by_day.put((day, id), ()) }
+  }
+
   tallies.count_change(edit @tallies, was, log)
   outcomes.count_change(edit @by_ranker, edit @by_query, was, log)
   proof recount.follows_a_save(old self, self, id, was, log)
 }
 
+// Returns the ids of the searches in a range. With neither end, that's every id that has a log.
+pub fn State.ids_in(self, range: Range) -> List<Id> {
+  if range.is_everything() { return @logs.all().keys() }
+
+  var dated = @by_day.all()
+  if range.since is some(first) { dated = dated.from(first) }
+  if range.until is some(last) { dated = dated.through(last) }
+  dated.keys().map(((_, id)) => id)
+}
+
 pub State is saved_state.Stored {
   fn rules(before: State, after: State, edit tx: Tx) {
-    State { logs, tallies: _, by_ranker: _, by_query: _ } = after
+    State { logs, by_day: _, tallies: _, by_ranker: _, by_query: _ } = after
 
     only_grows = logs.all_changes(before.logs, (_, was, now) => {
       now is some(log) and log.extends(was else SearchLog {})
@@ -72,6 +91,7 @@ pub State is saved_state.Stored {
     kept_everything = tx.keeps_rule("nothing that was posted is lost or changed", only_grows)
     proved require kept_everything
 
+    tx.guard_rule("each search is listed under just its day", audit.days_follow(before, after))
     tx.guard_rule("each tally follows its searches", audit.tallies_follow(before, after))
     tx.guard_rule(
       "each ranker and query follows its searches",

@@ -1,6 +1,5 @@
 // Most of these tests break a rule in `State.rules` on purpose, so that it's noticed if the rule is
 // weakened.
-import time { Date }
 import ./join { Action, Counts }
 import ./outcomes { Outcomes }
 import ./searches { Search }
@@ -61,6 +60,32 @@ test "a search's day can only get earlier" {
 
   damaged = each(dated("2027-01-06"), SearchLog { search })
   expect breaks(before, state_with(damaged), "nothing that was posted is lost or changed")
+}
+
+fn date(text: Str) -> Date { Date.parse(text) else panic("it isn't a date") }
+
+test "a search is listed under its day, and under no other" {
+  before = state_with(dated("2027-01-05"))
+  var after = copy before
+  if each(true, false) { after.save("s1", dated("2027-01-04")) }
+
+  key = (date(each("2027-01-03", "2027-01-04", "2027-01-05")), each("s1", "s2"))
+  if after.by_day.has(key) { after.by_day.remove(key) } else { after.by_day.put(key, ()) }
+  expect breaks(before, after, "each search is listed under just its day")
+}
+
+test "a range has the searches from its first day through its last" {
+  var state = state_with(dated("2027-01-09"))
+  for day in 3..=6 { state.save("s{day}", dated("2027-01-0{day}")) }
+  state.save("s1", dated("2027-01-05"))
+  state.save("undated", SearchLog { search })
+
+  (since, until) = (date("2027-01-04"), date("2027-01-05"))
+  expect state.ids_in(Range { since, until }) == ["s4", "s1", "s5"]
+  expect state.ids_in(Range { since }) == ["s4", "s1", "s5", "s6"]
+  expect state.ids_in(Range { until }) == ["s3", "s4", "s1", "s5"]
+  expect state.ids_in(Range { since: date("2100-01-01") }).is_empty()
+  expect state.ids_in(Range {}).size == 6
 }
 
 test "the tallies move by as much as the logs" {
