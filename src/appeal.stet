@@ -1,21 +1,26 @@
 // The report on each listing's appeal, which is its clicks for each showing at the baseline
 // position.
 import json { Json }
+import time { Date }
 import server/http { Request }
 import server/verbs { Verbs }
 import ./advantage
 import ./callers { Reader }
+import ./days { Range }
 import ./figures { PageSize, ratio }
 import ./join { Counts }
 import ./scale { Scale }
 import ./searches { Id, Label }
 import ./state { database }
 import ./tallies { Cell, History, Tallies }
+import ./totals
 
 pub fn add_routes(edit router: http.Router<Text>) { router.read("GET /appeal", show) }
 
 data Wanted is http.Query {
   device: Label,
+  since: Date? = none,
+  until: Date? = none,
   ranker: Label?,
   listing: Id?,
   min_shown: Size = 1,
@@ -40,7 +45,10 @@ data Report { baseline_position: Size?, total: Int, listings: List<Row> }
 Report is Json { writes_null = true }
 
 fn show(_: Reader, request: Request, wanted: Wanted) -> Report {
-  database.read(request, state => report(state.tallies, wanted))
+  range = Range.between(wanted.since, wanted.until)
+  database.read(request, state => {
+    report(totals.in_range(state, range, device => device == wanted.device).tallies, wanted)
+  })
 }
 
 fn report(table: Tallies, wanted: Wanted) -> Report {

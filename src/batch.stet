@@ -1,12 +1,13 @@
 // Tallies many searches at once. A table is slow to fill in random order, so this sorts their
-// showings first, and then puts each row once. That's three times as fast as `count_change`.
+// showings first, and then puts each row once. That's over twice as fast as `count_change`.
 import server/store
 import ./join { Counts, SearchLog }
 import ./searches { Id, Label, Position }
 import ./tallies { Tallies }
 
-// A batch may hold millions of these, so each takes four bytes.
-data Showing { position: ShortPosition, is_clicked: Bool, is_booked: Bool }
+// A batch may hold millions of these, so each takes just twelve bytes.
+data Showing { place: Place, is_clicked: Bool, is_booked: Bool }
+data Place { source: u32, position: ShortPosition }
 type ShortPosition = u16 where 1 <= it <= searches.max_results
 
 fn Showing.counts(self) -> Counts {
@@ -17,18 +18,21 @@ fn Showing.counts(self) -> Counts {
   }
 }
 
-// By device, listing and ranker.
-pub type Batch { showings: Map<(Label, Id, Label), List<Showing>> }
+pub type Batch {
+  sources: Map<(Label, Label), ()>,  // Each device and ranker. A place has its number in this.
+  by_listing: Map<Id, List<Showing>>,
+}
 
-pub fn Batch.new() -> Batch { Batch { showings: Map() } }
+pub fn Batch.new() -> Batch { Batch { sources: Map(), by_listing: Map() } }
 
 pub fn Batch.add(edit self, log: SearchLog) {
   search = log.search else return
+  source = u32(@sources.position_or_insert((search.device, search.ranker), ()))
   for at, listing in search.results {
     counts = log.counts_for(listing)
     if counts.shown == 0 { continue }
-    @showings.get_or_insert((search.device, listing, search.ranker), []).push(Showing {
-      position: u16(at + 1),
+    @by_listing.get_or_insert(listing, []).push(Showing {
+      place: Place { source, position: u16(at + 1) },
       is_clicked: counts.clicks > 0,
       is_booked: counts.bookings > 0,
     })
@@ -37,19 +41,20 @@ pub fn Batch.add(edit self, log: SearchLog) {
 
 pub fn Batch.tallies(self) -> Tallies {
   var table: Tallies = store.Table()
-  for (device, listing, ranker) in @showings.keys().sorted() {
-    for position, counts in by_position(@showings[(device, listing, ranker)]) {
-      table.put((device, listing, position, ranker), counts)
+  for listing in @by_listing.keys().sorted() {
+    for place, counts in by_place(@by_listing[listing]) {
+      (device, ranker) = @sources.key_at(place.source)
+      table.put((device, listing, Int(place.position), ranker), counts)
     }
   }
 
   table
 }
 
-fn by_position(showings: [Showing]) -> Map<Position, Counts> {
-  var found = Map<Position, Counts>()
+fn by_place(showings: [Showing]) -> Map<Place, Counts> {
+  var found = Map<Place, Counts>()
   for showing in showings {
-    edit total = found.get_or_insert(Int(showing.position), Counts {})
+    edit total = found.get_or_insert(showing.place, Counts {})
     total = total.plus(showing.counts())
   }
 

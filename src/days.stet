@@ -1,4 +1,5 @@
-// The days that searches are dated by.
+// The days that searches are dated by, and ranges of them.
+import error
 import time { Date }
 
 // A date in UTC.
@@ -25,5 +26,13 @@ pub fn is_as_early(day: Day?, other: Day?) -> Bool {
 
 // The days that a report is about, including both ends. With neither end, it's about all searches.
 pub data Range { since: Date? = none, until: Date? = none }
+
+pub fn Range.between(since: Date?, until: Date?) -> Range {
+  if since is some(first) and until is some(last) and first > last {
+    fail error.with_field(error.bad_request("is after until"), "since")
+  }
+
+  Range { since, until }
+}
 
 pub fn Range.is_everything(self) -> Bool { @since is none and @until is none }

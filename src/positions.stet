@@ -1,18 +1,21 @@
 // The report on each position of a device's results.
 import json { Json }
+import time { Date }
 import server/http { Request }
 import server/verbs { Verbs }
 import ./advantage { Estimate, Evidence, Obstacle }
 import ./callers { Reader }
+import ./days { Range }
 import ./figures { rounded }
 import ./join { Counts }
 import ./searches { Label, Position, max_results }
 import ./state { database }
 import ./tallies { Tallies }
+import ./totals
 
 pub fn add_routes(edit router: http.Router<Text>) { router.read("GET /positions", show) }
 
-data Wanted is http.Query { device: Label }
+data Wanted is http.Query { device: Label, since: Date?, until: Date? }
 
 data Row {
   position: Position,
@@ -30,7 +33,10 @@ Row is Json { writes_null = true }
 data Report is Json { positions: List<Row> }
 
 fn show(_: Reader, request: Request, wanted: Wanted) -> Report {
-  database.read(request, state => report(state.tallies, wanted.device))
+  range = Range.between(wanted.since, wanted.until)
+  database.read(request, state => {
+    report(totals.in_range(state, range, device => device == wanted.device).tallies, wanted.device)
+  })
 }
 
 fn report(table: Tallies, device: Label) -> Report {

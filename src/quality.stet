@@ -6,20 +6,23 @@
 // A result that wasn't displayed mustn't count as ignored. So a ranker is judged by its click rate
 // at each position, as if it had displayed that position as often as the whole device did.
 import json { Json }
+import time { Date }
 import server/http { Request }
 import server/verbs { Verbs }
 import ./callers { Reader }
+import ./days { Range }
 import ./figures { ratio }
 import ./join { Counts }
 import ./outcomes { Outcomes }
 import ./scale { Scale }
 import ./searches { Label, Position }
-import ./state { State, database }
+import ./state { database }
 import ./tallies { Key, Tallies }
+import ./totals { Totals }
 
 pub fn add_routes(edit router: http.Router<Text>) { router.read("GET /quality", show) }
 
-data Wanted is http.Query { device: Label?, ranker: Label? }
+data Wanted is http.Query { device: Label?, since: Date?, until: Date?, ranker: Label? }
 
 data Row {
   device: Label,
@@ -41,34 +44,37 @@ Row is Json { writes_null = true }
 data Report is Json { rankers: List<Row> }
 
 fn show(_: Reader, request: Request, wanted: Wanted) -> Report {
-  database.read(request, state => report(state, wanted))
+  range = Range.between(wanted.since, wanted.until)
+  database.read(request, state => {
+    report(totals.in_range(state, range, device => (wanted.device else device) == device), wanted)
+  })
 }
 
-fn report(state: State, wanted: Wanted) -> Report {
+fn report(counted: Totals, wanted: Wanted) -> Report {
   // A row adjusts just its own clicks, at positions that its device's listings connect to the
   // baseline.
-  claim every it in result.rankers { it.is_made_from(state.tallies) }
+  claim every it in result.rankers { it.is_made_from(counted.tallies) }
 
-  chosen = state.by_ranker.all().keys().filter(((device, ranker)) => {
+  chosen = counted.by_ranker.all().keys().filter(((device, ranker)) => {
     (wanted.device else device) == device and (wanted.ranker else ranker) == ranker
   })
 
   var rankers = List<Row>()
   for device, keys in chosen.group_by(key => key.0) {
-    rankers.append(rows_for(state, device, keys.map(key => key.1)))
+    rankers.append(rows_for(counted, device, keys.map(key => key.1)))
   }
 
   Report { rankers }
 }
 
-fn rows_for(state: State, device: Label, rankers: [Label]) -> List<Row> {
-  claim every it in result { it.is_made_from(state.tallies) }
+fn rows_for(counted: Totals, device: Label, rankers: [Label]) -> List<Row> {
+  claim every it in result { it.is_made_from(counted.tallies) }
 
-  scale = Scale.on_device(state.tallies, device)
-  sums = sums_by_ranker(state.tallies, device, scale)
-  traffic = traffic_on(state, device, sums)
+  scale = Scale.on_device(counted.tallies, device)
+  sums = sums_by_ranker(counted.tallies, device, scale)
+  traffic = traffic_on(counted, device, sums)
   rankers.map(ranker => {
-    ended = state.by_ranker.get((device, ranker)) else panic("the ranker came from this table")
+    ended = counted.by_ranker.get((device, ranker)) else panic("the ranker came from this table")
     row(device, ranker, ended, sums.get(ranker) else Sums {}, traffic, scale)
   })
 }
@@ -94,9 +100,9 @@ fn add_at(edit by_position: Map<Position, Counts>, position: Position, counts: C
 // The searches that displayed anything on a device, under all of its rankers.
 type Traffic { searches: Int = 0, by_position: Map<Position, Counts> = Map() }
 
-fn traffic_on(state: State, device: Label, sums: Map<Text, Sums>) -> Traffic {
+fn traffic_on(counted: Totals, device: Label, sums: Map<Text, Sums>) -> Traffic {
   var traffic = Traffic {}
-  for ended in state.by_ranker.all().under(device).values() {
+  for ended in counted.by_ranker.all().under(device).values() {
     traffic.searches += ended.searches - ended.nothing_displayed
   }
 

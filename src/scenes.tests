@@ -77,3 +77,25 @@ pub fn post_swap_experiment() {
   post_traffic("v1", 32, [("plain", 8), ("gem", 4), ("fixed", 2)])
   post_traffic("v2", 16, [("gem", 8), ("plain", 1), ("fixed", 1)])
 }
+
+// Posts README.md's example on January 4, 2027, and four searches for Oslo on the next day in UTC.
+pub fn post_two_days() {
+  expect click("c1", "loft").status() == 201
+  for n in 1..=4 {
+    for body in [
+      search_body("a{n}", ["inn", "spa"], "Rome").put("time", "2027-01-04T12:00:00Z"),
+      search_body("b{n}", ["spa", "inn"], "Rome", ranker: "v2").put("time", "2027-01-04T12:00:00Z"),
+      oslo_search("c{n}").put("time", "2027-01-04T23:30:00-02:00"),
+    ] {
+      expect site().post("/searches", body.finish()).status() == 201
+    }
+  }
+
+  for id in ["a1", "a2", "b1"] { expect click(id, "inn").status() == 201 }
+  for id in ["a1", "a2", "b1", "b2", "b3", "b4"] { expect click(id, "spa").status() == 201 }
+  expect book("b1", "spa").status() == 201
+}
+
+pub fn oslo_search(id: Str) -> json.Writer {
+  search_body(id, ["hut", "loft"], "Oslo", ranker: "v2")
+}
