@@ -7,7 +7,7 @@ import server/verbs { Verbs }
 import ./advantage
 import ./callers { Reader }
 import ./days { Range }
-import ./figures { PageSize, ratio }
+import ./figures { refuse_other_parameters, PageSize, ratio }
 import ./join { Counts }
 import ./scale { Scale }
 import ./searches { Id, Label }
@@ -45,6 +45,9 @@ data Report { baseline_position: Size?, total: Int, listings: List<Row> }
 Report is Json { writes_null = true }
 
 fn show(_: Reader, request: Request, wanted: Wanted) -> Report {
+  refuse_other_parameters(request, [
+    "device", "since", "until", "ranker", "listing", "min_shown", "offset", "limit",
+  ])
   range = Range.between(wanted.since, wanted.until)
   database.read(request, state => {
     report(totals.in_range(state, range, device => device == wanted.device).tallies, wanted)

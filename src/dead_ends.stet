@@ -5,7 +5,7 @@ import server/http { Request }
 import server/verbs { Verbs }
 import ./callers { Reader }
 import ./days { Range }
-import ./figures { PageSize }
+import ./figures { refuse_other_parameters, PageSize }
 import ./state { database }
 import ./totals
 
@@ -14,12 +14,21 @@ pub fn add_routes(edit router: http.Router<Text>) { router.read("GET /dead-ends"
 type Times = Int where it >= 1
 type Percent = Int where 0 <= it <= 100
 
+// The store gives the first page for a cursor that it doesn't know, so a date would pass unnoticed.
+type Cursor = Text where not begins_like_a_date(it), "takes a page's next, so give a date as since"
+
+fn begins_like_a_date(text: Str) -> Bool {
+  text.size >= 10 and every at in 0..10 {
+    if at == 4 or at == 7 { text[at] == '-' } else { text[at].is_digit() }
+  }
+}
+
 data Wanted is http.Query {
   since: Date?,
   until: Date?,
   min_times: Times = 2,
   min_percent: Percent = 0,
-  from: Text = "",
+  from: Cursor = "",
   limit: PageSize = 100,
 }
 
@@ -29,6 +38,7 @@ data Report { queries: List<Row>, next: Text? }
 Report is Json { writes_null = true }
 
 fn show(_: Reader, request: Request, wanted: Wanted) -> Report {
+  refuse_other_parameters(request, ["since", "until", "min_times", "min_percent", "from", "limit"])
   range = Range.between(wanted.since, wanted.until)
   database.read(request, state => {
     by_query = totals.in_range(state, range, needs_tallies: _ => false).by_query

@@ -6,7 +6,7 @@ import server/verbs { Verbs }
 import ./advantage { Estimate, Evidence, Obstacle }
 import ./callers { Reader }
 import ./days { Range }
-import ./figures { rounded }
+import ./figures { refuse_other_parameters, rounded }
 import ./join { Counts }
 import ./searches { Label, Position, max_results }
 import ./state { database }
@@ -33,6 +33,7 @@ Row is Json { writes_null = true }
 data Report is Json { positions: List<Row> }
 
 fn show(_: Reader, request: Request, wanted: Wanted) -> Report {
+  refuse_other_parameters(request, ["device", "since", "until"])
   range = Range.between(wanted.since, wanted.until)
   database.read(request, state => {
     report(totals.in_range(state, range, device => device == wanted.device).tallies, wanted.device)

@@ -11,7 +11,7 @@ import server/http { Request }
 import server/verbs { Verbs }
 import ./callers { Reader }
 import ./days { Range }
-import ./figures { ratio }
+import ./figures { refuse_other_parameters, ratio }
 import ./join { Counts }
 import ./outcomes { Outcomes }
 import ./scale { Scale }
@@ -44,6 +44,7 @@ Row is Json { writes_null = true }
 data Report is Json { rankers: List<Row> }
 
 fn show(_: Reader, request: Request, wanted: Wanted) -> Report {
+  refuse_other_parameters(request, ["device", "since", "until", "ranker"])
   range = Range.between(wanted.since, wanted.until)
   database.read(request, state => {
     report(totals.in_range(state, range, device => (wanted.device else device) == device), wanted)

@@ -82,3 +82,36 @@ test "a bad date, or a range that ends before it begins, is refused" {
     }
   })
 }
+
+test "a slip can't pass for a range" {
+  with_server(() => {
+    for report in reports {
+      for slip in ["to=2027-01-05", "from=2027-01-05", "Since=2027-01-05", "to=", "2027-01-05"] {
+        expect get("{report}{slip}").status() == 400
+      }
+    }
+
+    for path in [
+      "/positions?device=mobile&ranker=v1", "/quality?limit=1", "/dead-ends?device=mobile",
+      "/dead-ends?from=2027-02-30", "/dead-ends?from=2027-01-05T00:00:00Z",
+    ] {
+      expect get(path).status() == 400
+    }
+
+    expect get("/quality?to=2027-01-05").text_at("field") == "to"
+    expect get("/dead-ends?from=2027-01-05").text_at("field") == "from"
+  })
+}
+
+test "each report still takes all of its own parameters" {
+  with_server(() => {
+    for path in [
+      "/positions?device=mobile",
+      "/appeal?device=mobile&ranker=v1&listing=inn&min_shown=1&offset=0&limit=1",
+      "/quality?device=mobile&ranker=v1",
+      "/dead-ends?min_times=1&min_percent=1&from=stale&limit=1",
+    ] {
+      expect get("{path}&%73ince=2027-01-04&until=2027-01-05").status() == 200
+    }
+  })
+}
