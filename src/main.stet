@@ -10,6 +10,7 @@ import server/saved_state
 import server/saved_state_disk
 import ./appeal
 import ./callers
+import ./daily
 import ./dead_ends
 import ./inspect
 import ./intake
@@ -34,6 +35,7 @@ fn add_routes(edit router: http.Router<Text>) {
     positions.add_routes(edit reports)
     appeal.add_routes(edit reports)
     quality.add_routes(edit reports)
+    daily.add_routes(edit reports)
     dead_ends.add_routes(edit reports)
   })
 }

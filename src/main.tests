@@ -88,7 +88,7 @@ test "only the site can post, and only readers can read" {
 
     for path in [
       "/searches/s1", "/searches?id=s1", "/positions?device=mobile", "/appeal?device=mobile",
-      "/quality", "/dead-ends",
+      "/quality", "/dead-ends", "/daily?device=mobile",
     ] {
       expect anonymous().get(path).status() == 401
       expect site().get(path).status() == 403

@@ -24,7 +24,7 @@ pub fn add_routes(edit router: http.Router<Text>) { router.read("GET /quality", 
 
 data Wanted is http.Query { device: Label?, since: Date?, until: Date?, ranker: Label? }
 
-data Row {
+pub data Row {
   device: Label,
   ranker: Label,
   searches: Int,
@@ -39,7 +39,7 @@ data Row {
   adjusted_mean_position: F64?,
 }
 
-Row is Json { writes_null = true }
+pub Row is Json { writes_null = true }
 
 data Report is Json { rankers: List<Row> }
 
@@ -81,13 +81,13 @@ fn rows_for(counted: Totals, device: Label, rankers: [Label]) -> List<Row> {
 }
 
 // One ranker's tallies on a device.
-type Sums {
+pub data Sums {
   all: Counts = Counts {},
   on_scale: Counts = Counts {},
   by_position: Map<Position, Counts> = Map(),
 }
 
-fn Sums.add(edit self, position: Position, counts: Counts, scale: Scale) {
+pub fn Sums.add(edit self, position: Position, counts: Counts, scale: Scale) {
   @all = @all.plus(counts)
   if scale.advantages[position] is not none { @on_scale = @on_scale.plus(counts) }
   add_at(edit @by_position, position, counts)
@@ -99,9 +99,9 @@ fn add_at(edit by_position: Map<Position, Counts>, position: Position, counts: C
 }
 
 // The searches that displayed anything on a device, under all of its rankers.
-type Traffic { searches: Int = 0, by_position: Map<Position, Counts> = Map() }
+pub type Traffic { searches: Int = 0, by_position: Map<Position, Counts> = Map() }
 
-fn traffic_on(counted: Totals, device: Label, sums: Map<Text, Sums>) -> Traffic {
+pub fn traffic_on(counted: Totals, device: Label, sums: Map<Text, Sums>) -> Traffic {
   var traffic = Traffic {}
   for ended in counted.by_ranker.all().under(device).values() {
     traffic.searches += ended.searches - ended.nothing_displayed
@@ -140,7 +140,7 @@ fn Sums.weights(self, traffic: Traffic, scale: Scale) -> Weights {
   weights
 }
 
-fn sums_by_ranker(table: Tallies, device: Label, scale: Scale) -> Map<Text, Sums> {
+pub fn sums_by_ranker(table: Tallies, device: Label, scale: Scale) -> Map<Text, Sums> {
   claim every ranker: Label {
     (result.get(ranker) else Sums {}).on_scale.clicks
       == clicks_used(table.contents(), device, ranker, scale)
@@ -182,7 +182,7 @@ fn sums_by_ranker(table: Tallies, device: Label, scale: Scale) -> Map<Text, Sums
   found
 }
 
-fn row(
+pub fn row(
   device: Label,
   ranker: Label,
   ended: Outcomes,

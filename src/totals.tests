@@ -50,7 +50,10 @@ test "dead ends are counted, ordered and paged within the range" {
   })
 }
 
-const reports = ["/positions?device=mobile&", "/appeal?device=mobile&", "/quality?", "/dead-ends?"]
+const reports = [
+  "/positions?device=mobile&", "/appeal?device=mobile&", "/quality?", "/dead-ends?",
+  "/daily?device=mobile&",
+]
 
 test "a range with no searches gives an empty report, and empty ends give the whole one" {
   with_server(() => {
@@ -110,6 +113,7 @@ test "each report still takes all of its own parameters" {
       "/appeal?device=mobile&ranker=v1&listing=inn&min_shown=1&offset=0&limit=1",
       "/quality?device=mobile&ranker=v1",
       "/dead-ends?min_times=1&min_percent=1&from=stale&limit=1",
+      "/daily?device=mobile&ranker=v1&offset=0&limit=1",
     ] {
       expect get("{path}&%73ince=2027-01-04&until=2027-01-05").status() == 200
     }

@@ -1,0 +1,85 @@
+// The report on each ranker, day by day. So that days can be compared, a ranker's day is scored as
+// if it were a ranker of its own, against the whole range's scale and traffic.
+import format { Flat }
+import json { Json }
+import time { Date }
+import server/http { Request }
+import server/verbs { Verbs }
+import ./callers { Reader }
+import ./days { Day, Range }
+import ./figures { PageSize, refuse_other_parameters }
+import ./outcomes { Outcomes }
+import ./quality { Sums }
+import ./scale { Scale }
+import ./searches { Label }
+import ./state { State, database }
+import ./totals
+
+pub fn add_routes(edit router: http.Router<Text>) { router.read("GET /daily", show) }
+
+data Wanted is http.Query {
+  device: Label,
+  since: Date?,
+  until: Date?,
+  ranker: Label?,
+  offset: Size = 0,
+  limit: PageSize = 100,
+}
+
+data Row { day: Day?, figures: Flat<quality.Row> }
+Row is Json { writes_null = true }
+
+data Report is Json { total: Int, days: List<Row> }
+
+fn show(_: Reader, request: Request, wanted: Wanted) -> Report {
+  refuse_other_parameters(request, ["device", "since", "until", "ranker", "offset", "limit"])
+  range = Range.between(wanted.since, wanted.until)
+  database.read(request, state => report(state, range, wanted))
+}
+
+fn report(state: State, range: Range, wanted: Wanted) -> Report {
+  device = wanted.device
+  counted = totals.in_range(state, range, it => it == device)
+  scale = Scale.on_device(counted.tallies, device)
+  traffic =
+    quality.traffic_on(counted, device, quality.sums_by_ranker(counted.tallies, device, scale))
+
+  groups = by_day_and_ranker(state, range, device, scale)
+  chosen = groups.keys()
+    .filter(((_, ranker)) => (wanted.ranker else ranker) == ranker)
+    .sorted_by(((day, ranker)) => (day?.day_number() else Int.max_value(), ranker[..]))
+
+  page = chosen[min(wanted.offset, chosen.size)..].first_items(wanted.limit)
+  rows = page.map(((day, ranker)) => {
+    group = groups[(day, ranker)]
+    Row { day, figures: Flat(quality.row(device, ranker, group.ended, group.sums, traffic, scale)) }
+  })
+
+  Report { total: chosen.size, days: rows }
+}
+
+// One ranker's searches on one day, or its undated ones.
+type Group { ended: Outcomes = Outcomes {}, sums: Sums = Sums {} }
+
+fn by_day_and_ranker(
+  state: State,
+  range: Range,
+  device: Label,
+  scale: Scale,
+) -> Map<(Day?, Label), Group> {
+  var groups = Map<(Day?, Label), Group>()
+  for id in state.ids_in(range) {
+    log = state.logs.get(id) else panic("a search that's listed under a day is saved")
+    search = log.search else continue
+    if search.device != device { continue }
+
+    edit group = groups.get_or_insert((search.day, search.ranker), Group {})
+    group.ended = group.ended.replacing(Outcomes {}, outcomes.of_log(log))
+    for at, listing in search.results {
+      counts = log.counts_for(listing)
+      if counts.shown > 0 { group.sums.add(at + 1, counts, scale) }
+    }
+  }
+
+  groups
+}
