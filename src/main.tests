@@ -155,6 +155,30 @@ test "of two searches that race for an id, just the one that's accepted counts" 
   })
 }
 
+// Returns each day's searches, clicks and bookings.
+fn daily_counts(filters: Str = "") -> List<Text> {
+  report = reader().get("/daily?device=mobile&{filters}")
+  List.filled_by(report.int_at("total"), at => {
+    counts = ["searches", "clicks", "bookings"].map(it => "{report.int_at("days.{at}.{it}")}")
+    "{report.text_at("days.{at}.day")}: {counts.join(" ")}"
+  })
+}
+
+test "a search is on just one day while its times race with a click and a report" {
+  with_server(() => {
+    _ = post_search_at("2027-01-07T12:00:00Z", "s1", ["a"])
+    _ = simulate(only: [], () => tasks.map_index(4, n => match n {
+      0 => expect post_search_at("2027-01-05T12:00:00Z", "s1", ["a"]).status() == 200
+      1 => expect post_search_at("2027-01-06T12:00:00Z", "s1", ["a"]).status() == 200
+      2 => expect click("s1", "a").status() == 201
+      else => expect daily_counts("since=2027-01-01").size == 1
+    }))
+
+    expect daily_counts("since=2027-01-01") == ["2027-01-05: 1 1 0"]
+    expect daily_counts("since=2027-01-06").is_empty()
+  })
+}
+
 // This runs many times, with a crash, a power loss or a disk fault at each write in turn.
 test "whatever fails, what was acknowledged is kept, and a retry doesn't count twice" {
   with_server(() => {
@@ -185,6 +209,18 @@ test "whatever fails, the totals by query and ranker agree with what was saved" 
     expect report.int_at("queries.0.dead_ends") == if is_saved { 1 } else { 2 }
     expect reader().get("/quality").json_at("rankers.0.search_click_rate")
       == if is_saved { "0.5" } else { "0" }
+  })
+}
+
+test "whatever fails, a search that moves is on just one day, with its click and its booking" {
+  with_server(() => {
+    _ = (post_search_at("2027-01-07T12:00:00Z", "s1", ["a"]), click("s1", "a"), book("s1", "a"))
+    moved = simulate(() => post_search_at("2027-01-05T12:00:00Z", "s1", ["a"]))
+
+    day = reader().get("/searches/s1").text_at("search.day")
+    if moved.end is :status(200) { expect day == "2027-01-05" }
+    expect daily_counts("since=2027-01-01") == ["{day}: 1 1 1"]
+    expect daily_counts("since={day}&until={day}") == ["{day}: 1 1 1"]
   })
 }
 

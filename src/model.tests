@@ -18,7 +18,13 @@ data Page {
   ranker: Text,
   results: List<Text>,
   displayed: List<Text>,
+  day: DayNumber?,
 }
+
+// A day of January 2027.
+type DayNumber = Int where 1 <= it <= 3
+
+fn date(day: DayNumber) -> Text { "2027-01-0{day}" }
 
 type Post = page(Page) | clicked(Text, Text) | booked(Text, Text)
 
@@ -27,7 +33,8 @@ fn send(post: Post) -> Reply {
     :clicked(id, listing) => click(id, listing)
     :booked(id, listing) => book(id, listing)
     :page(page) => {
-      body = search_body(page.id, page.results, page.query, page.device, page.ranker)
+      var body = search_body(page.id, page.results, page.query, page.device, page.ranker)
+      if page.day is some(day) { body = body.put("time", "{date(day)}T12:00:00Z") }
       site().post("/searches", body.put("displayed", page.displayed).finish())
     }
   }
@@ -72,11 +79,38 @@ fn send_all(posts: [Post]) -> List<Post> {
   accepted
 }
 
-// Returns the longest page of each search.
+// Returns the longest page of each search, with the earliest day of any.
 fn searches_in(posts: [Post]) -> List<Page> {
   pages_in(posts).group_by(it => it.id).values().map(pages => {
-    pages.max_by(it => it.results.size) else panic("a group has a member")
+    longest = pages.max_by(it => it.results.size) else panic("a group has a member")
+    Page { ..longest, day: pages.filter_map(it => it.day).min() }
   })
+}
+
+// Its ends are included. With neither, it has every post.
+data Span { since: DayNumber? = none, until: DayNumber? = none }
+
+fn Span.filters(self) -> Text {
+  "since={@since.map(it => date(it)) else ""}&until={@until.map(it => date(it)) else ""}"
+}
+
+// Returns the posts of the searches that are dated in this span, with their clicks and bookings.
+fn Span.posts_among(self, posts: [Post]) -> List<Post> {
+  if self == Span {} { return copy posts }
+  chosen = searches_in(posts)
+    .filter(it => it.day is some(day) and (@since else 1) <= day <= (@until else 3))
+    .map(it => it.id)
+
+  posts.filter(post => match post {
+    :page(page) => chosen.has(page.id)
+    :clicked(id, _) | :booked(id, _) => chosen.has(id)
+  })
+}
+
+fn made_up_span(edit rng: random.Rng) -> Span {
+  since = 1 + rng.below(3)
+  until = max(since, 1 + rng.below(3))
+  [Span { since }, Span { until }, Span { since, until }][rng.below(3)]
 }
 
 data Showing { search: Page, listing: Text, position: Int, is_clicked: Bool, is_booked: Bool }
@@ -114,8 +148,8 @@ fn share(part: F64, whole: F64) -> F64? {
   if whole == 0.0 { none } else { part / whole }
 }
 
-fn expect_positions(device: Str, showings: [Showing], fit: Fit) {
-  report = json.parse(reader().get("/positions?device={device}").body)
+fn expect_positions(filters: Str, showings: [Showing], fit: Fit) {
+  report = json.parse(reader().get("/positions?{filters}").body)
   rows = report.at("positions").items().list()
   expect rows.map(row => row.at("position").int())
     == Set.of(showings.map(it => it.position)).keys().sorted()
@@ -180,8 +214,38 @@ fn expect_quality(
   report = json.parse(reader().get("/quality?{filters}").body)
   rows = report.at("rankers").items().list()
   expect rows.size == min(searches, 1)
-  row = rows.first() else return
+  expect_ranker(rows.first() else return, searches, showings, on_device, fit)
+}
 
+// Each ranker on each day is taken for a ranker of its own.
+fn expect_daily(filters: Str, searches: [Page], on_device: [Showing], fit: Fit) {
+  report = json.parse(reader().get("/daily?{filters}").body)
+  rows = report.at("days").items().list()
+  var seen = 0
+  days: List<DayNumber?> = [1, 2, 3, none]
+  for day in days {
+    for ranker in rankers {
+      count = searches.count(it => it.day == day and it.ranker == ranker)
+      if count == 0 { continue }
+      row = rows[seen]
+      expect row.at("day").opt_text() == day.map(it => date(it))
+      expect row.at("ranker").text() == ranker
+      own = on_device.filter(it => it.search.day == day and it.search.ranker == ranker)
+      expect_ranker(row, count, own, on_device, fit)
+      seen += 1
+    }
+  }
+
+  expect rows.size == seen and report.at("total").int() == seen
+}
+
+fn expect_ranker(
+  row: json.Node,
+  searches: Int,
+  showings: [Showing],
+  on_device: [Showing],
+  fit: Fit,
+) {
   displayed = searches_with(showings, _ => true)
   clicked = searches_with(showings, it => it.is_clicked)
   booked = searches_with(showings, it => it.is_booked)
@@ -213,7 +277,7 @@ fn expect_quality(
 
 data DeadEnd is json.Json { query: Text, searches: Int, dead_ends: Int, nothing_displayed: Int }
 
-fn expect_dead_ends(searches: [Page], showings: [Showing]) {
+fn expect_dead_ends(filters: Str, searches: [Page], showings: [Showing]) {
   rows = searches.group_by(it => it.query).map((query, group) => {
     own = showings.filter(it => it.search.query == query)
     DeadEnd {
@@ -225,12 +289,13 @@ fn expect_dead_ends(searches: [Page], showings: [Showing]) {
   })
 
   listed = rows.filter(it => it.dead_ends > 0).sorted_by(it => (-it.dead_ends, it.query[..]))
-  expect reader().get("/dead-ends?min_times=1").json_at("queries") == json.encode(listed)
+  expect reader().get("/dead-ends?min_times=1&{filters}").json_at("queries") == json.encode(listed)
 }
 
-fn expect_reports_to_match(accepted: [Post]) {
-  (searches, showings) = (searches_in(accepted), showings_in(accepted))
-  expect_dead_ends(searches, showings)
+fn expect_reports_to_match(accepted: [Post], span: Span = Span {}) {
+  posts = span.posts_among(accepted)
+  (searches, showings) = (searches_in(posts), showings_in(posts))
+  expect_dead_ends(span.filters(), searches, showings)
   for device in devices {
     on_device = showings.filter(it => it.search.device == device)
     fit = plain_fit.of(on_device.map(it => Sighting {
@@ -239,11 +304,13 @@ fn expect_reports_to_match(accepted: [Post]) {
       is_clicked: it.is_clicked,
     }))
 
-    expect_positions(device, on_device, fit)
-    expect_appeal("device={device}", on_device, fit)
+    chosen = "device={device}&{span.filters()}"
+    expect_positions(chosen, on_device, fit)
+    expect_appeal(chosen, on_device, fit)
+    expect_daily(chosen, searches.filter(it => it.device == device), on_device, fit)
 
     for ranker in rankers {
-      filters = "device={device}&ranker={ranker}"
+      filters = "{chosen}&ranker={ranker}"
       own = on_device.filter(it => it.search.ranker == ranker)
       count = searches.count(it => it.device == device and it.ranker == ranker)
       expect_appeal(filters, own, fit)
@@ -264,13 +331,16 @@ type Listing = a | b | c
 type PageSize = Int where 0 <= it <= 3
 
 // A page has its trip's first few results, and may leave one of them undisplayed.
-type Step = page(Trip, PageSize, Listing?) | clicked(Trip, Listing) | booked(Trip, Listing)
+type Step =
+  | page(Trip, PageSize, Listing?, DayNumber?)
+  | clicked(Trip, Listing)
+  | booked(Trip, Listing)
 
 fn Step.post(self) -> Post {
   match self {
     :clicked(trip, listing) => :clicked(trip.name, listing.name)
     :booked(trip, listing) => :booked(trip.name, listing.name)
-    :page(trip, size, hidden) => {
+    :page(trip, size, hidden, day) => {
       results: List<Text> = trip.order.words().map(word => "{word}").first_items(size)
       displayed = results.filter(name => name != hidden?.name)
       :page(Page {
@@ -280,6 +350,7 @@ fn Step.post(self) -> Post {
         ranker: trip.ranker,
         results,
         displayed,
+        day,
       })
     }
   }
@@ -287,7 +358,11 @@ fn Step.post(self) -> Post {
 
 test "the reports agree with a plain count of what was posted" (steps: [Step; 16]) with scenarios {
   set_time_limit(120s)
-  with_server(() => expect_reports_to_match(send_all(steps.map(it => it.post()))))
+  with_server(() => {
+    accepted = send_all(steps.map(it => it.post()))
+    expect_reports_to_match(accepted)
+    expect_reports_to_match(accepted, Span { since: 2, until: 2 })
+  })
 }
 
 // Listings only swap with their neighbors, so some positions are connected and some aren't. A few
@@ -305,7 +380,8 @@ fn made_up_posts(edit rng: random.Rng) -> List<Post> {
     for size in [rng.below(7), 6].first_items(rng.below(6)) {
       results: List<Text> = ranking[..size]
       displayed = results.filter(_ => rng.chance(0.8))
-      posts.push(:page(Page { id, query, device, ranker, results, displayed }))
+      day = DayNumber.of(rng.below(4))
+      posts.push(:page(Page { id, query, device, ranker, results, displayed, day }))
     }
 
     eagerness = F64(rng.below(4)) / 4.0
@@ -324,14 +400,19 @@ fn shuffled_with_repeats(edit rng: random.Rng, posts: [Post]) -> List<Post> {
   all
 }
 
-fn every_report() -> List<Text> {
-  var paths: List<Text> = ["/quality", "/dead-ends?min_times=1"]
-  for number in 0..16 { paths.push("/searches/s{number}") }
+fn reports_on(span: Span) -> List<Text> {
+  var paths: List<Text> = ["/quality?", "/dead-ends?min_times=1&"]
   for device in devices {
-    paths.append(["/positions?device={device}", "/appeal?device={device}"])
+    for report in ["positions", "appeal", "daily"] { paths.push("/{report}?device={device}&") }
   }
 
-  paths.map(path => "{reader().get(path).body}")
+  paths.map(path => "{reader().get("{path}{span.filters()}").body}")
+}
+
+fn every_report() -> List<Text> {
+  reports_on(Span {})
+    + reports_on(Span { since: 2 })
+    + List.filled_by(16, number => "{reader().get("/searches/s{number}").body}")
 }
 
 test "made-up traffic is counted right, and reported the same in another order" (seed: u64)
@@ -349,5 +430,36 @@ test "made-up traffic is counted right, and reported the same in another order" 
     again = shuffled_with_repeats(edit rng, accepted)
     expect send_all(again) == again
     expect every_report() == reports
+  })
+}
+
+// Over all of its days, a ranker has just the counts that `/quality` gives it.
+fn expect_days_to_add_up(span: Span) {
+  quality = json.parse(reader().get("/quality?{span.filters()}").body)
+  for whole in quality.at("rankers").items() {
+    filters = "device={whole.at("device").text()}&ranker={whole.at("ranker").text()}"
+    daily = json.parse(reader().get("/daily?{filters}&{span.filters()}").body)
+    for count in ["searches", "nothing_displayed", "clicks", "bookings", "adjusted_clicks"] {
+      expect daily.at("days").items().map(it => it.at(count).int()).sum() == whole.at(count).int()
+    }
+  }
+}
+
+test "a range is reported as if nothing else had been posted, and its days add up" (seed: u64)
+    with scenarios {
+  set_time_limit(120s)
+  var rng = random.new(seed), accepted = List<Post>(), reports = List<Text>()
+  span = made_up_span(edit rng)
+  with_server(() => {
+    accepted = send_all(made_up_posts(edit rng))
+    expect_reports_to_match(accepted, span)
+    expect_days_to_add_up(span)
+    expect_days_to_add_up(Span {})
+    reports = reports_on(span)
+  })
+
+  with_server(() => {
+    _ = send_all(span.posts_among(accepted))
+    expect reports_on(Span {}) == reports
   })
 }
