@@ -1,14 +1,17 @@
 #!/usr/bin/env python3
 """Runs the built server on simulated travelers, whose true behavior is known, and checks that the
-reports recover it after a kill. Then sends it the largest inputs that it allows."""
+reports recover it after a kill. Then sends it the largest inputs that it allows, and last
+starts it on data from before searches had days."""
 import collections
 import concurrent.futures
 import http.client
 import json
 import math
 import os
+import pathlib
 import random
 import subprocess
+import tarfile
 import threading
 import time
 
@@ -38,8 +41,8 @@ def post_all(posts):
         list(pool.map(lambda post: call("POST", *post), posts))
 
 
-def start():
-    env = dict(os.environ, SITE_TOKENS=f"web:{SITE}", READER_TOKENS=f"ann:{READER}")
+def start(data="data"):
+    env = dict(os.environ, DATA=data, SITE_TOKENS=f"web:{SITE}", READER_TOKENS=f"ann:{READER}")
     server = subprocess.Popen([os.environ["PROGRAM"]], env=env, stderr=open("server.log", "a"))
     for _ in range(600):
         vars(connections).clear()
@@ -164,6 +167,7 @@ def check_largest():
     for n in range(20):
         results, search = rng.sample(names, 500), f"{n:s>128}"
         fields = dict(id=search, query="İ" * 500, device=device, ranker="r" * 64)
+        fields["time"] = f"2099-12-{12 + n}T23:59:59.999999999Z"
         posts.append(("/searches", dict(fields, results=results, displayed=results)))
         clicked = results if n == 0 else results[:5]
         posts += [("/clicks", dict(search=search, listing=name)) for name in clicked]
@@ -178,6 +182,28 @@ def check_largest():
     assert len(get(f"/searches/{0:s>128}")["uncounted_bookings"]) == 2000
     assert len(get("/dead-ends?min_times=1&limit=1000")["queries"]) == 1
 
+    # Just these searches are dated.
+    widest = "since=0000-01-01&until=9999-12-31"
+    for path in ["/positions?", "/appeal?limit=1000&", "/quality?", "/daily?"]:
+        assert get(f"{path}device={device}&{widest}") == get(f"{path}device={device}"), path
+    assert get(f"/daily?device={device}&{widest}")["total"] == 20
+    assert get(f"/dead-ends?min_times=1&limit=1000&{widest}")["queries"] == []
+
+
+def check_undated(reports):
+    """The old data is undated, until a search is posted again with a time."""
+    for path, report in reports.items():
+        assert get(path) == report, path
+        in_range = get(path + ("&" if "?" in path else "?") + "since=2000-01-01")
+        assert not any(in_range.values()), in_range
+    assert [row["day"] for row in get("/daily?device=mobile")["days"]] == [None, None]
+
+    search = dict(id="b1", query="Rome", device="mobile", ranker="v2", results=["spa", "inn"])
+    call("POST", "/searches", dict(search, time="2027-01-04T12:00:00Z"), statuses=[200])
+    [row] = get("/quality?since=2000-01-01")["rankers"]
+    assert (row["ranker"], row["searches"], row["clicks"], row["bookings"]) == ("v2", 1, 2, 1)
+    assert all(get(path) == report for path, report in reports.items())
+
 
 server = start()
 try:
@@ -190,6 +216,17 @@ try:
     check_desktop()
     check_quota()
     check_largest()
+finally:
+    server.kill()
+    server.wait()
+
+# This is what the last version without days saved from README.md's example, and what it answered.
+undated = pathlib.Path(__file__).parent / "undated"
+with tarfile.open(undated / "data.tar.xz") as archive:
+    archive.extractall("undated-data")
+server = start("undated-data")
+try:
+    check_undated(json.loads((undated / "reports.json").read_text()))
 finally:
     server.kill()
     server.wait()
