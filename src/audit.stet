@@ -7,14 +7,14 @@ import ./tallies { Key }
 
 pub fn days_follow(before: State, after: State) -> Bool {
   are_moved = after.logs.all_changes(before.logs, (id, was, now) => {
-    (from, to) = (was?.day(), now?.day())
+    (from, to) = (was?.day()?.day_number(), now?.day()?.day_number())
     has_left = if from is some(day) { not after.by_day.has((day, id)) } else { true }
     has_arrived = if to is some(day) { after.by_day.has((day, id)) } else { true }
     from == to or (has_left and has_arrived)
   })
 
   are_moved and after.by_day.all_changes(before.by_day, ((day, id), _, now) => {
-    (now is not none) == (after.logs.get(id)?.day() == day)
+    (now is not none) == (after.logs.get(id)?.day()?.day_number() == day)
   })
 }
 

@@ -1,6 +1,6 @@
 // The days that searches are dated by, and ranges of them.
 import error
-import time { Date }
+import time { Date, DayNumber }
 
 // A date in UTC.
 pub type Day = Date where 2000 <= it.year <= 2099
@@ -35,4 +35,22 @@ pub fn Range.between(since: Date?, until: Date?) -> Range {
   Range { since, until }
 }
 
+pub spec fn Range.has(self, day: Day?) -> Bool {
+  known = day else return @since is none and @until is none
+  (@since else known) <= known <= (@until else known)
+}
+
 pub fn Range.is_everything(self) -> Bool { @since is none and @until is none }
+
+const first_day = Date { year: 2000, month: 1, day: 1 }
+const last_day = Date { year: 2099, month: 12, day: 31 }
+
+// Returns the numbers of its first and last days.
+pub fn Range.numbers(self) -> (DayNumber, DayNumber) {
+  claim every day: Day { @has(day) == (result.0 <= day.day_number() <= result.1) } by {
+    time.epoch_day_is_monotonic(day, @since else first_day)
+    time.epoch_day_is_monotonic(@until else last_day, day)
+  }
+
+  ((@since else first_day).day_number(), (@until else last_day).day_number())
+}

@@ -2,7 +2,9 @@
 // is only for proofs, and never runs.
 part lemmas/recount
 
+import time { DayNumber }
 import server/store
+import ./days { Day, Range }
 import ./join { Counts, SearchLog }
 import ./outcomes { Group, Outcomes }
 import ./searches { Id, Label }
@@ -20,6 +22,15 @@ pub spec fn agrees_with(state: State) -> Bool {
     and (every query: Text {
       is_total(state.by_query.row(query), state.logs, :query(query))
     })
+    and lists_each_day(state)
+}
+
+// Whether each search is listed under its own day, and under no other.
+pub spec fn lists_each_day(state: State) -> Bool {
+  every key: (DayNumber, Id) {
+    (state.by_day.row(key) is not none)
+      == ((state.logs.row(key.1) else SearchLog {}).day()?.day_number() == key.0)
+  }
 }
 
 pub spec fn is_tally(row: Counts?, logs: Logs, key: Key) -> Bool {
@@ -77,4 +88,12 @@ pub spec fn have_the_same_totals(a: State, b: State) -> Bool {
   (every key: Key { a.tallies.row(key) == b.tallies.row(key) })
     and (every key: (Label, Label) { a.by_ranker.row(key) == b.by_ranker.row(key) })
     and (every query: Text { a.by_query.row(query) == b.by_query.row(query) })
+}
+
+// Whether `part` has just the searches in this range, each with its clicks and bookings.
+pub spec fn is_part(part: Logs, whole: Logs, range: Range) -> Bool {
+  every id: Id {
+    log = whole.row(id) else SearchLog {}
+    (part.row(id) else SearchLog {}) == if range.has(log.day()) { log } else { SearchLog {} }
+  }
 }

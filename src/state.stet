@@ -1,5 +1,5 @@
 // The stored data, and the rules that every change to it follows.
-import time { Date }
+import time { DayNumber }
 import server/saved_state { Tx }
 import server/store
 import ./audit
@@ -14,8 +14,8 @@ import ./tallies { Tallies }
 pub type State {
   // By search id. This only grows, so it's on disk.
   pub readonly logs: store.Table<Id, SearchLog, store.OnDisk> = store.Table(),
-  // Each dated search, under its day.
-  pub readonly by_day: store.Table<(Date, Id), (), store.OnDisk> = store.Table(),
+  // Each dated search, under its day. A proof knows the order of numbers as keys, but not of dates.
+  pub readonly by_day: store.Table<(DayNumber, Id), (), store.OnDisk> = store.Table(),
   pub readonly tallies: Tallies = store.Table(),
   pub readonly by_ranker: outcomes.ByRanker = store.Table(),
   pub readonly by_query: outcomes.ByQuery = store.Table(),
@@ -61,8 +61,8 @@ fn State.save(edit self, id: Id, log: SearchLog) {
   if log == was { return }
   @logs.put(id, log)
   if was.day() != log.day() {
-    if was.day() is some(day) { @by_day.remove((day, id)) }
-    if log.day() is some(day) { @by_day.put((day, id), ()) }
+    if was.day() is some(day) { @by_day.remove((day.day_number(), id)) }
+    if log.day() is some(day) { @by_day.put((day.day_number(), id), ()) }
   }
 
   tallies.count_change(edit @tallies, was, log)
@@ -72,12 +72,25 @@ fn State.save(edit self, id: Id, log: SearchLog) {
 
 // Returns the ids of the searches in a range. With neither end, that's every id that has a log.
 pub fn State.ids_in(self, range: Range) -> List<Id> {
+  claim if recount.lists_each_day(self) {
+    every id: Id {
+      result.has(id) == (@logs.row(id) is some(log) and range.has(log.day()))
+    }
+  }
+
+  claim if recount.lists_each_day(self) {
+    every at in 0..result.size {
+      every earlier in 0..at { result[earlier] != result[at] }
+    }
+  }
+
   if range.is_everything() { return @logs.all().keys() }
 
-  var dated = @by_day.all()
-  if range.since is some(first) { dated = dated.from(first) }
-  if range.until is some(last) { dated = dated.through(last) }
-  dated.keys().map(((_, id)) => id)
+  (first, last) = range.numbers()
+  keys = @by_day.all().from(first).through(last).keys()
+  ids = keys.map(key => key.1)
+  proof recount.lists_a_range(self, range, first, last, keys, ids)
+  ids
 }
 
 pub State is saved_state.Stored {

@@ -1,5 +1,6 @@
 // Most of these tests break a rule in `State.rules` on purpose, so that it's noticed if the rule is
 // weakened.
+import time { Date }
 import ./join { Action, Counts }
 import ./outcomes { Outcomes }
 import ./searches { Search }
@@ -69,7 +70,7 @@ test "a search is listed under its day, and under no other" {
   var after = copy before
   if each(true, false) { after.save("s1", dated("2027-01-04")) }
 
-  key = (date(each("2027-01-03", "2027-01-04", "2027-01-05")), each("s1", "s2"))
+  key = (date(each("2027-01-03", "2027-01-04", "2027-01-05")).day_number(), each("s1", "s2"))
   if after.by_day.has(key) { after.by_day.remove(key) } else { after.by_day.put(key, ()) }
   expect breaks(before, after, "each search is listed under just its day")
 }

@@ -187,8 +187,11 @@ pub data Figure { listing: Id, position: Position, measure: Measure }
 pub type Measure = shown | clicks | bookings
 
 pub spec fn Figure.part_of(self, listing: Id, position: Position, counts: Counts) -> Int {
-  if listing != @listing or position != @position { return 0 }
-  match @measure {
+  if listing != @listing or position != @position { 0 } else { @measure.of(counts) }
+}
+
+pub spec fn Measure.of(self, counts: Counts) -> Int {
+  match self {
     :shown => counts.shown
     :clicks => counts.clicks
     :bookings => counts.bookings

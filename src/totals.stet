@@ -1,19 +1,32 @@
 // The totals that a report is made from. A range's are counted afresh from just its searches, so
 // the reports treat them as they would a server that had been sent nothing else.
+part lemmas/totals
+
 import server/store
 import ./batch { Batch }
 import ./days { Range }
 import ./join { SearchLog }
-import ./outcomes
-import ./searches { Label }
+import ./outcomes { Group, Outcomes }
+import ./recount
+import ./searches { Id, Label }
 import ./state { State }
-import ./tallies { Tallies }
+import ./tallies { Key, Measure, Tallies }
 
 pub data Totals { tallies: Tallies, by_ranker: outcomes.ByRanker, by_query: outcomes.ByQuery }
 
 // Most of the time goes on the tallies, so a device's may be left out unless `needs_tallies`.
 pub fn in_range(state: State, range: Range, needs_tallies: pure fn(Label) -> Bool) -> Totals {
+  // They're the totals of any server that has saved just this range's searches.
+  claim every other: State {
+    if recount.agrees_with(state)
+        and recount.agrees_with(other)
+        and recount.is_part(other.logs, state.logs, range) {
+      result.are_those_of(other, needs_tallies)
+    }
+  }
+
   if range.is_everything() {
+    proof everything_is_one_part(state, range)
     return Totals {
       tallies: copy state.tallies,
       by_ranker: copy state.by_ranker,
@@ -23,11 +36,37 @@ pub fn in_range(state: State, range: Range, needs_tallies: pure fn(Label) -> Boo
 
   var by_ranker: outcomes.ByRanker = store.Table(), by_query: outcomes.ByQuery = store.Table()
   var batch = Batch()
-  for id in state.ids_in(range) {
+  spec var counted = SpecMap<Id, SearchLog>()
+  ids = state.ids_in(range)
+  for at, id in ids {
+    invariant if recount.lists_each_day(state) { are_logs_of(counted, ids[..at], state) }
+    invariant if recount.lists_each_day(state) { outcomes_add_up(by_ranker, by_query, counted) }
+    invariant if recount.lists_each_day(state) { batch_adds_up(batch, counted, needs_tallies) }
+
     log = state.logs.get(id) else panic("a search that's listed under a day is saved")
     outcomes.count_change(edit by_ranker, edit by_query, SearchLog {}, log)
     if log.search is some(search) and needs_tallies(search.device) { batch.add(log) }
+    spec counted = counted.with_entry(id, log)
   }
 
-  Totals { tallies: batch.tallies(), by_ranker, by_query }
+  totals = Totals { tallies: batch.tallies(), by_ranker, by_query }
+  prove every other: State {
+    if recount.agrees_with(state)
+        and recount.agrees_with(other)
+        and recount.is_part(other.logs, state.logs, range) {
+      totals.are_those_of(other, needs_tallies)
+    }
+  } by {
+    counted_just_the_part(totals, batch, counted, other, needs_tallies)
+  }
+
+  totals
+}
+
+spec fn Totals.are_those_of(self, state: State, has_tallies: pure fn(Label) -> Bool) -> Bool {
+  (every key: Key {
+    not has_tallies(key.0) or @tallies.row(key) == state.tallies.row(key)
+  })
+    and (every key: (Label, Label) { @by_ranker.row(key) == state.by_ranker.row(key) })
+    and (every query: Text { @by_query.row(query) == state.by_query.row(query) })
 }

@@ -29,6 +29,8 @@ pub proof fn follows_a_save(before: State, after: State, id: Id, was: SearchLog,
     )
   }
 
+  require if lists_each_day(before) { lists_each_day(after) }
+
   claim if agrees_with(before) { agrees_with(after) }
 
   if not agrees_with(before) { return }
@@ -147,15 +149,15 @@ proof fn same_sum(a: Logs, b: Logs, amount: pure fn(SearchLog) -> Int) {
   same_sum_of_rows(a.contents(), b.contents(), amount)
 }
 
-spec fn amount_of(row: SearchLog?, amount: pure fn(SearchLog) -> Int) -> Int {
+pub spec fn amount_of(row: SearchLog?, amount: pure fn(SearchLog) -> Int) -> Int {
   if row is some(log) { amount(log) } else { 0 }
 }
 
-spec fn sum_of(rows: SpecMap<Id, SearchLog>, amount: pure fn(SearchLog) -> Int) -> Int {
+pub spec fn sum_of(rows: SpecMap<Id, SearchLog>, amount: pure fn(SearchLog) -> Int) -> Int {
   rows.entry_list().sum(row => amount(row.value))
 }
 
-proof fn same_sum_of_rows(
+pub proof fn same_sum_of_rows(
   a: SpecMap<Id, SearchLog>,
   b: SpecMap<Id, SearchLog>,
   amount: pure fn(SearchLog) -> Int,
@@ -168,4 +170,54 @@ proof fn same_sum_of_rows(
   if a.size() + b.size() == 0 { return }
   id = if a.size() > 0 { a.entry_list()[0].key } else { b.entry_list()[0].key }
   same_sum_of_rows(a.without(id), b.without(id), amount)
+}
+
+pub proof fn lists_a_range(
+  state: State,
+  range: Range,
+  first: Int,
+  last: Int,
+  keys: [(DayNumber, Id)],
+  ids: [Id],
+) {
+  require not range.is_everything()
+  require every day: Day { range.has(day) == (first <= day.day_number() <= last) }
+  require every key: (DayNumber, Id) {
+    keys.has(key) == (first <= key.0 <= last and state.by_day.row(key) is not none)
+  }
+
+  require every at in 0..keys.size {
+    every earlier in 0..at { keys[earlier] != keys[at] }
+  }
+
+  require ids.size == keys.size, every at in 0..ids.size { ids[at] == keys[at].1 }
+
+  claim if lists_each_day(state) {
+    every id: Id {
+      ids.has(id) == (state.logs.row(id) is some(log) and range.has(log.day()))
+    }
+  }
+
+  claim if lists_each_day(state) {
+    every at in 0..ids.size {
+      every earlier in 0..at { ids[earlier] != ids[at] }
+    }
+  }
+
+  if not lists_each_day(state) { return }
+  prove every at in 0..keys.size {
+    (state.logs.row(ids[at]) else SearchLog {}).day()?.day_number() == keys[at].0
+      and first <= keys[at].0 <= last
+  } by {
+    prove keys.has(keys[at])
+  }
+
+  prove every id: Id {
+    ids.has(id) == (state.logs.row(id) is some(log) and range.has(log.day()))
+  } by {
+    if (state.logs.row(id) else SearchLog {}).day() is some(day) {
+      prove range.has(day) == (first <= day.day_number() <= last)
+      prove keys.has((day.day_number(), id)) == range.has(day)
+    }
+  }
 }
