@@ -110,9 +110,6 @@ fn Batch.put_listing(self, edit table: Tallies, listing: Id) {
   }
 
   totals = by_place(@by_listing[listing])
-  prove every place, _ in totals { place.source < @sources.size } by {
-    has_a_showing(@by_listing[listing], place)
-  }
 
   for place, counts in totals {
     invariant every key: Key {
@@ -131,12 +128,6 @@ fn Batch.put_listing(self, edit table: Tallies, listing: Id) {
 spec fn Batch.place_of(self, key: Key) -> Place? {
   source = try @sources.position((key.0, key.3))
   Place { source: try u32.of(source), position: u16(key.2) }
-}
-
-proof fn has_a_showing(showings: [Showing], place: Place) {
-  claim if count_at(showings, place.source, place.position, :shown) > 0 {
-    any it in showings { it.place == place }
-  }
 }
 
 pub spec fn Batch.is_row(self, key: Key, row: Counts?) -> Bool {

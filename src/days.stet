@@ -47,10 +47,7 @@ const last_day = Date { year: 2099, month: 12, day: 31 }
 
 // Returns the numbers of its first and last days.
 pub fn Range.numbers(self) -> (DayNumber, DayNumber) {
-  claim every day: Day { @has(day) == (result.0 <= day.day_number() <= result.1) } by {
-    time.epoch_day_is_monotonic(day, @since else first_day)
-    time.epoch_day_is_monotonic(@until else last_day, day)
-  }
+  claim every day: Day { @has(day) == (result.0 <= day.day_number() <= result.1) }
 
   ((@since else first_day).day_number(), (@until else last_day).day_number())
 }

@@ -205,18 +205,11 @@ pub proof fn lists_a_range(
   }
 
   if not lists_each_day(state) { return }
-  prove every at in 0..keys.size {
-    (state.logs.row(ids[at]) else SearchLog {}).day()?.day_number() == keys[at].0
-      and first <= keys[at].0 <= last
-  } by {
-    prove keys.has(keys[at])
-  }
 
   prove every id: Id {
     ids.has(id) == (state.logs.row(id) is some(log) and range.has(log.day()))
   } by {
     if (state.logs.row(id) else SearchLog {}).day() is some(day) {
-      prove range.has(day) == (first <= day.day_number() <= last)
       prove keys.has((day.day_number(), id)) == range.has(day)
     }
   }
