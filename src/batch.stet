@@ -2,7 +2,7 @@
 // showings first, and then puts each row once. That's over twice as fast as `count_change`.
 import server/store
 import ./join { Counts, SearchLog }
-import ./searches { Id, Label, Position }
+import ./searches { Id, Label }
 import ./tallies { Key, Measure, Tallies }
 
 // A batch may hold millions of these, so each takes just twelve bytes.
@@ -110,7 +110,6 @@ fn Batch.put_listing(self, edit table: Tallies, listing: Id) {
   }
 
   totals = by_place(@by_listing[listing])
-
   for place, counts in totals {
     invariant every key: Key {
       if key.1 == listing and @place_of(key) is some(it) and totals.has(it) and not _rest.has(it) {

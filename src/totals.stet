@@ -10,7 +10,7 @@ import ./outcomes { Group, Outcomes }
 import ./recount
 import ./searches { Id, Label }
 import ./state { State }
-import ./tallies { Key, Measure, Tallies }
+import ./tallies { Key, Tallies }
 
 pub data Totals { tallies: Tallies, by_ranker: outcomes.ByRanker, by_query: outcomes.ByQuery }
 
