@@ -47,12 +47,10 @@ None.
 - Each page of a report shows the data as it is then, so a row that moves between two reads may be
   on both pages, or on neither.
 - Data is kept for good, including a click whose search never arrives.
-- A search's day is the earliest UTC date that its accepted posts gave, in the years 2000 to 2099.
-  Its clicks and bookings move with it. With no time it's undated, and is in no range.
 - A `time` follows RFC 3339's own grammar, so a space for the T, or an offset such as +0100, gets
   400. A leap second belongs to the day that it ends.
-- A range includes both of its ends, which may be dates outside 2000 to 2099.
-- A report gives 400 for a bad date, for `since` after `until`, and for a parameter that it doesn't
-  take, even an empty one. So does `/dead-ends` for a `from` that begins like YYYY-MM-DD. Any other
-  `from` that isn't a page's `next` gives the first page.
-- `/daily` scores each ranker on each day as a ranker of its own, against the whole range.
+- A range's ends may be dates outside 2000 to 2099.
+- A parameter that a report doesn't take gets 400 even if it's empty.
+- `/dead-ends` refuses a `from` that begins like YYYY-MM-DD, even if there's no such date. Any other
+  `from` that isn't a page's `next` gives the first page. A `next` doesn't carry its range, so send
+  the range again with it.
