@@ -1,7 +1,9 @@
 # Notes
 
 ## Open questions
-None.
+- The ticket for `baseline=P` compares every row with P, but rule 5 forbids that for a position
+  outside P's group. Such a row gets no advantage, so that one column never mixes two measures.
+  Should it keep the comparison with the top of its own group instead?
 
 ## Rules that must always hold
 1. A click or a booking counts only for a listing that was shown in that search.
@@ -17,6 +19,7 @@ None.
 9. A search counts on one day at most, with all of its clicks and bookings, whatever order the
    accepted posts came in. So a ranker's daily counts add up to its counts in `/quality` for the
    same range.
+10. Choosing a baseline never changes a row's `shown`, `clicks` or `bookings`.
 
 ## Other rules that a user would notice
 - Ids, devices and rankers are compared byte for byte, so `Mobile` and `mobile` are two devices.
@@ -30,7 +33,12 @@ None.
   query, and both reports count it under `nothing_displayed`.
 - Once a search id has clicks on 2,000 listings, a click on another that it hasn't shown gets 409.
   The same goes for bookings.
-- If two groups of positions have the same number of clicks, the higher one gives the baseline.
+- If two groups of positions have the same number of clicks, the higher one gives the baseline,
+  unless the reader chooses one.
+- With `baseline=P`, `/appeal` adjusts just the showings in P's group, even if another has more
+  clicks. So `adjusted_shown`, the order, and which rows `min_shown` keeps can depend on P's group.
+- A `baseline` that can't be compared with any other position, or was never displayed, is accepted.
+  Every advantage and appeal is then null, even at that position itself.
 - Estimates and rates are rounded to six significant digits.
 - A page has 100 rows unless `limit` says otherwise, and 1,000 at most.
 - The order of arrival can decide which post gets 409. Of two searches that contradict each other,
