@@ -3,7 +3,7 @@ import json { Json }
 import ./fit { Trial }
 import ./join { Counts }
 import ./links { slots }
-import ./searches { Label }
+import ./searches { Label, Position }
 import ./tallies { History, Tallies }
 
 // What was seen at one position. A listing is shared if it was also displayed at another.
@@ -12,7 +12,7 @@ pub data Evidence { counts: Counts = Counts {}, shared_listings: Int = 0 }
 // A listing here gets `advantage` times the clicks that it would get at `reference`.
 pub data Comparison { reference: Size, advantage: F64 }
 
-pub type Obstacle = no_shared_listings | too_few_clicks | too_extreme
+pub type Obstacle = no_shared_listings | too_few_clicks | too_extreme | not_comparable_with_baseline
 pub Obstacle is Json
 
 pub type Estimate = compared(Comparison) | unknown(Obstacle)
@@ -68,6 +68,23 @@ pub fn estimate(histories: [History]) -> Advantages {
   })
 
   Advantages { evidence, estimates }
+}
+
+// Compares the baseline's group with it, in place of that group's top. No other group has a ratio
+// to the baseline, so their positions are left without an estimate.
+pub fn Advantages.against(take self, baseline: Position) -> Advantages {
+  claim every island: Set<Int> {
+    if @keep_to(island) { result.keep_to(island) }
+  }
+
+  estimates = @estimates.map(estimate => match (estimate, @estimates[baseline]) {
+    (:unknown(_), _) => estimate
+    (:compared(found), :compared(base)) if found.reference == base.reference =>
+      :compared(Comparison { reference: baseline, advantage: found.advantage / base.advantage })
+    else => :unknown(:not_comparable_with_baseline)
+  })
+
+  Advantages { evidence: @evidence, estimates }
 }
 
 fn evidence_in(histories: [History]) -> List<Evidence> {

@@ -27,4 +27,22 @@ test "a group that can't be fitted doesn't spoil another" {
   histories.push(history("a", [(1, 100, 40), (2, 100, 20)]))
   found = estimate(histories).estimates
   expect is_about(found[2], 1, 0.5) and found[4] == :unknown(:too_extreme)
+  expect estimate(histories).against(4).estimates.all(it => it is :unknown(_))
+}
+
+test "just the baseline's own group is compared with it" {
+  estimated = estimate([
+    history("a", [(1, 100, 40), (3, 100, 10)]),
+    history("b", [(2, 100, 20), (4, 200, 20), (5, 100, 0)]),
+  ])
+
+  apart = Estimate.unknown(:not_comparable_with_baseline)
+  found = estimated.against(4).estimates
+  expect is_about(found[2], 4, 2.0) and is_about(found[4], 4, 1.0)
+  expect found[1] == apart and found[3] == apart
+  expect found[5] == :unknown(:too_few_clicks)
+
+  // A listing connects 5 to 2 and 4, but their advantages over it would be infinite.
+  expect estimated.against(5).estimates[1..6]
+    == [apart, apart, apart, apart, :unknown(:too_few_clicks)]
 }

@@ -11,7 +11,8 @@ pub data Trial { member: Size, shown: F64, clicks: F64 }
 const tolerance = 1e-6
 const max_steps = 200
 
-// An advantage beyond e to this power, or its inverse, could overflow the reports' sums.
+// An advantage beyond e to this power, or its inverse, could overflow the reports' sums. That
+// leaves room for a chosen baseline, which can double the power.
 const max_exponent = 300.0
 
 // Returns each member's advantage over member 0. The members have to be connected as links.stet

@@ -15,7 +15,7 @@ import ./totals
 
 pub fn add_routes(edit router: http.Router<Text>) { router.read("GET /positions", show) }
 
-data Wanted is http.Query { device: Label, since: Date?, until: Date? }
+data Wanted is http.Query { device: Label, since: Date?, until: Date?, baseline: Position? }
 
 data Row {
   position: Position,
@@ -33,14 +33,15 @@ Row is Json { writes_null = true }
 data Report is Json { positions: List<Row> }
 
 fn show(_: Reader, request: Request, wanted: Wanted) -> Report {
-  refuse_other_parameters(request, ["device", "since", "until"])
+  refuse_other_parameters(request, ["device", "since", "until", "baseline"])
   range = Range.between(wanted.since, wanted.until)
   database.read(request, state => {
-    report(totals.in_range(state, range, device => device == wanted.device).tallies, wanted.device)
+    counted = totals.in_range(state, range, device => device == wanted.device)
+    report(counted.tallies, wanted.device, wanted.baseline)
   })
 }
 
-fn report(table: Tallies, device: Label) -> Report {
+fn report(table: Tallies, device: Label, baseline: Position?) -> Report {
   // A position is never compared with one that this device's listings don't connect it to.
   claim every island: Set<Int> {
     if tallies.is_island(island, table, device) {
@@ -59,7 +60,9 @@ fn report(table: Tallies, device: Label) -> Report {
       and (it.why_not is none) == (it.advantage is not none)
   }
 
-  advantages = advantage.on_device(table, device)
+  var advantages = advantage.on_device(table, device)
+  if baseline is some(chosen) { advantages = advantages.against(chosen) }
+
   var positions = List<Row>()
   for position in 1..=max_results {
     evidence = advantages.evidence[position]

@@ -1,7 +1,7 @@
 import server/scenarios
 import ./scenes {
-  book, click, post_search, post_swap_experiment, post_traffic, reader, search_body, site,
-  with_server,
+  book, click, column, post_search, post_swap_experiment, post_three_positions, post_traffic,
+  reader, search_body, site, with_server,
 }
 
 test "each position's counts are of what was displayed on that device" with scenarios {
@@ -53,5 +53,77 @@ test "a position's advantage comes from the listings that moved, on that device"
 
     desktop = reader().get("/positions?device=desktop")
     expect desktop.text_at("positions.1.why_not") == "no_shared_listings"
+  })
+}
+
+fn positions_of(filters: Str) -> scenarios.Reply {
+  reader().get("/positions?device=mobile{filters}")
+}
+
+test "the same rows are compared with the baseline that the reader chooses" with scenarios {
+  with_server(() => {
+    post_three_positions()
+    for same in ["&baseline=1", "&baseline="] {
+      expect positions_of(same).body == positions_of("").body
+    }
+
+    for (baseline, advantages) in [(1, "1 0.5 0.25"), (2, "2 1 0.5"), (3, "4 2 1")] {
+      report = positions_of("&baseline={baseline}")
+      expect column(report, "positions", "position") == "1 2 3"
+      expect column(report, "positions", "advantage") == advantages
+      expect column(report, "positions", "compared_with") == "{baseline} {baseline} {baseline}"
+      expect column(report, "positions", "shown") == "12 12 4"
+      expect column(report, "positions", "clicks") == "9 4 1"
+      expect column(report, "positions", "bookings") == "1 0 0"
+    }
+
+    expect column(positions_of("&baseline=2&until=2027-01-04"), "positions", "advantage") == "2 1"
+
+    // Position 3 was first displayed on the next day.
+    expect column(positions_of("&baseline=3&until=2027-01-04"), "positions", "advantage")
+      == "null null"
+  })
+}
+
+test "a row that can't be compared with the baseline says why not" with scenarios {
+  with_server(() => {
+    post_swap_experiment()
+    expect column(positions_of("&baseline=2"), "positions", "advantage") == "4 1 null"
+
+    // Position 3 shares no listing, and 500 was never displayed.
+    for baseline in [3, 500] {
+      report = positions_of("&baseline={baseline}")
+      expect column(report, "positions", "advantage") == "null null null"
+      expect column(report, "positions", "compared_with") == "null null null"
+      expect column(report, "positions", "why_not")
+        == `"not_comparable_with_baseline" "not_comparable_with_baseline" "no_shared_listings"`
+    }
+  })
+}
+
+test "an advantage over the baseline is rounded only once" with scenarios {
+  with_server(() => {
+    post_traffic("v1", 3, [("a", 3), ("b", 2)])
+    post_traffic("v2", 3, [("b", 3), ("a", 2)])
+    post_traffic("v3", 7, [("c", 0), ("d", 0), ("a", 1)])
+    expect column(positions_of(""), "positions", "advantage") == "1 0.666667 0.142857"
+
+    // 0.142857 / 0.666667 would be 0.214285.
+    expect column(positions_of("&baseline=2"), "positions", "advantage") == "1.5 1 0.214286"
+  })
+}
+
+test "a baseline has to be a position, and the reports on rankers and queries take none"
+    with scenarios {
+  with_server(() => {
+    for baseline in ["0", "501", "-1", "2.5", "top"] {
+      refused = positions_of("&baseline={baseline}")
+      expect refused.status() == 400 and refused.text_at("field") == "baseline"
+    }
+
+    for path in ["/quality?", "/daily?device=mobile&", "/dead-ends?"] {
+      refused = reader().get("{path}baseline=2")
+      expect refused.status() == 400 and refused.text_at("field") == "baseline"
+    }
   })
 }

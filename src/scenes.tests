@@ -19,6 +19,13 @@ pub fn reader() -> TestClient {
   as_user("ann").with_header("authorization", "Bearer {reader_token}")
 }
 
+// Returns one field of each of a report's rows, as JSON, with spaces between.
+pub fn column(report: Reply, rows: Str, field: Str) -> Text {
+  List
+    .filled_by(report.int_at("{rows}.size"), at => report.json_at("{rows}.{at}.{field}"))
+    .join(" ")
+}
+
 pub fn search_body(
   id: Str,
   results: [Text],
@@ -78,14 +85,12 @@ pub fn post_swap_experiment() {
   post_traffic("v2", 16, [("gem", 8), ("plain", 1), ("fixed", 1)])
 }
 
-// Posts README.md's example on January 4, 2027, and four searches for Oslo on the next day in UTC.
-pub fn post_two_days() {
-  expect click("c1", "loft").status() == 201
+// Posts README.md's example on January 4, 2027.
+fn post_example() {
   for n in 1..=4 {
     for body in [
       search_body("a{n}", ["inn", "spa"], "Rome").put("time", "2027-01-04T12:00:00Z"),
       search_body("b{n}", ["spa", "inn"], "Rome", ranker: "v2").put("time", "2027-01-04T12:00:00Z"),
-      oslo_search("c{n}").put("time", "2027-01-04T23:30:00-02:00"),
     ] {
       expect site().post("/searches", body.finish()).status() == 201
     }
@@ -94,6 +99,29 @@ pub fn post_two_days() {
   for id in ["a1", "a2", "b1"] { expect click(id, "inn").status() == 201 }
   for id in ["a1", "a2", "b1", "b2", "b3", "b4"] { expect click(id, "spa").status() == 201 }
   expect book("b1", "spa").status() == 201
+}
+
+// Posts the example, and four searches on the next day that put "spa" third.
+pub fn post_three_positions() {
+  post_example()
+  for n in 1..=4 {
+    body = search_body("c{n}", ["hut", "inn", "spa"], "Rome", ranker: "v2")
+      .put("time", "2027-01-05T12:00:00Z")
+    expect site().post("/searches", body.finish()).status() == 201
+  }
+
+  for id in ["c1", "c2", "c3"] { expect click(id, "hut").status() == 201 }
+  expect click("c2", "inn").status() == 201 and click("c1", "spa").status() == 201
+}
+
+// Posts the example, and four searches for Oslo on the next day in UTC.
+pub fn post_two_days() {
+  expect click("c1", "loft").status() == 201
+  post_example()
+  for n in 1..=4 {
+    body = oslo_search("c{n}").put("time", "2027-01-04T23:30:00-02:00")
+    expect site().post("/searches", body.finish()).status() == 201
+  }
 }
 
 pub fn oslo_search(id: Str) -> json.Writer {
