@@ -10,7 +10,7 @@ import ./days { Range }
 import ./figures { refuse_other_parameters, PageSize, ratio }
 import ./join { Counts }
 import ./scale { Scale }
-import ./searches { Id, Label }
+import ./searches { Id, Label, Position }
 import ./state { database }
 import ./tallies { Cell, History, Tallies }
 import ./totals
@@ -21,6 +21,7 @@ data Wanted is http.Query {
   device: Label,
   since: Date? = none,
   until: Date? = none,
+  baseline: Position? = none,
   ranker: Label?,
   listing: Id?,
   min_shown: Size = 1,
@@ -46,7 +47,7 @@ Report is Json { writes_null = true }
 
 fn show(_: Reader, request: Request, wanted: Wanted) -> Report {
   refuse_other_parameters(request, [
-    "device", "since", "until", "ranker", "listing", "min_shown", "offset", "limit",
+    "device", "since", "until", "baseline", "ranker", "listing", "min_shown", "offset", "limit",
   ])
   range = Range.between(wanted.since, wanted.until)
   database.read(request, state => {
@@ -57,14 +58,14 @@ fn show(_: Reader, request: Request, wanted: Wanted) -> Report {
 fn report(table: Tallies, wanted: Wanted) -> Report {
   // An appeal is made from just that listing's showings on this device, at positions that shared
   // listings connect to the baseline.
-  spec allowed = Scale.on_device(table, wanted.device)
+  spec allowed = Scale.on_device(table, wanted.device, wanted.baseline)
   claim allowed.is_connected(table, wanted.device)
   claim result.is_made_from(tallies.histories(table, wanted.device, wanted.ranker), allowed)
   claim result.rests_on(wanted.min_shown)
 
   // The advantages come from every ranker, since listings mostly move when the ranker changes.
   var histories = tallies.histories(table, wanted.device)
-  scale = Scale.of(advantage.estimate(histories))
+  scale = Scale.of(advantage.estimate(histories), wanted.baseline)
   if wanted.ranker is not none {
     histories = tallies.histories(table, wanted.device, wanted.ranker)
   }

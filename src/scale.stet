@@ -2,11 +2,11 @@
 // groups can't be added or ranked together, since that would compare their positions.
 import ./advantage { Advantages }
 import ./links { slots }
-import ./searches { Label }
+import ./searches { Label, Position }
 import ./tallies { Tallies }
 
 pub type Scale {
-  // The group's top position. It's none if no two positions can be compared.
+  // The reader's choice, or else the group's top position, if any two positions can be compared.
   pub readonly baseline: Size?,
   // By position, its advantage over the baseline, or none if it's outside the group.
   pub readonly advantages: List<F64?>,
@@ -27,15 +27,18 @@ pub spec fn Scale.is_connected(self, table: Tallies, device: Label) -> Bool {
   }
 }
 
-pub fn Scale.on_device(table: Tallies, device: Label) -> Scale {
+pub fn Scale.on_device(table: Tallies, device: Label, chosen: Position? = none) -> Scale {
   claim result.is_connected(table, device)
 
-  Scale.of(advantage.on_device(table, device))
+  Scale.of(advantage.on_device(table, device), chosen)
 }
 
-// Takes the group that has the most clicks, or the higher one if two tie. That isn't always
-// position 1's, since a site may keep its top position for one listing.
-pub fn Scale.of(estimated: Advantages) -> Scale {
+pub fn Scale.of(take estimated: Advantages, chosen: Position? = none) -> Scale {
+  if chosen is some(baseline) { return Scale.around(baseline, estimated.against(baseline)) }
+  Scale.around(top_of_busiest_group(estimated), estimated)
+}
+
+fn Scale.around(baseline: Size?, estimated: Advantages) -> Scale {
   // A position is on the scale only if it was compared with the baseline.
   claim every position, advantage in result.advantages {
     if advantage is not none {
@@ -44,15 +47,6 @@ pub fn Scale.of(estimated: Advantages) -> Scale {
     }
   }
 
-  var clicks = List.filled(slots, 0)  // By reference.
-  for position, estimate in estimated.estimates {
-    if estimate is :compared(found) {
-      clicks[found.reference] += estimated.evidence[position].counts.clicks
-    }
-  }
-
-  most = clicks.max()
-  baseline = clicks.find_where(count => count > 0 and count == most)
   advantages = estimated.estimates.map(estimate => {
     if estimate is :compared(found) and found.reference == baseline {
       some(found.advantage)
@@ -62,4 +56,18 @@ pub fn Scale.of(estimated: Advantages) -> Scale {
   })
 
   Scale { baseline, advantages }
+}
+
+// Takes the group that has the most clicks, or the higher one if two tie. That isn't always
+// position 1's, since a site may keep its top position for one listing.
+fn top_of_busiest_group(estimated: Advantages) -> Size? {
+  var clicks = List.filled(slots, 0)  // By reference.
+  for position, estimate in estimated.estimates {
+    if estimate is :compared(found) {
+      clicks[found.reference] += estimated.evidence[position].counts.clicks
+    }
+  }
+
+  most = clicks.max()
+  clicks.find_where(count => count > 0 and count == most)
 }
