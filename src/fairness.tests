@@ -77,17 +77,19 @@ fn Device.expect_advantages(self) {
   }
 }
 
-fn Device.expect_appeals(self, filter: Str) {
+// `chosen` is the baseline that the filter asks for, counting from 0.
+fn Device.expect_appeals(self, filter: Str, chosen: Int? = none) {
   report = json.parse(reader().get("/appeal?device={@name}{filter}").body)
-  top = report.at("baseline_position").int() - 1
-  block = @blocks.first_where(it => it.size > 1 and it[0] == top) else panic("it's no block's top")
+  base = report.at("baseline_position").int() - 1
+  block = @blocks.first_where(it => it.size > 1 and it.has(base)) else panic("it's in no block")
+  expect base == (chosen else block[0])
   expect report.at("total").int() == 6
 
   for row in report.at("listings").items() {
     listing = row.at("listing").text().trim_prefix("h").to_int() else panic("it's not a listing")
     if block.has(listing) {
-      expect is_ratio(row.at("appeal"), @appeal[listing] * @advantage[top], 9)
-      expect is_ratio(row.at("booking_appeal"), @booking_appeal[listing] * @advantage[top], 9)
+      expect is_ratio(row.at("appeal"), @appeal[listing] * @advantage[base], 9)
+      expect is_ratio(row.at("booking_appeal"), @booking_appeal[listing] * @advantage[base], 9)
     } else {
       expect row.at("appeal").json() == "null" and row.at("booking_appeal").json() == "null"
     }
@@ -107,6 +109,9 @@ test "a listing has its true appeal or none, wherever a ranker puts it" (seed: u
     for device in devices {
       device.expect_advantages()
       for filter in ["", "&ranker=v1", "&ranker=v2"] { device.expect_appeals(filter) }
+      for at in device.blocks[1] + device.blocks[2] {
+        device.expect_appeals("&ranker=v1&baseline={at + 1}", chosen: at)
+      }
     }
   })
 }

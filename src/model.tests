@@ -148,7 +148,18 @@ fn share(part: F64, whole: F64) -> F64? {
   if whole == 0.0 { none } else { part / whole }
 }
 
-fn expect_positions(filters: Str, showings: [Showing], fit: Fit) {
+fn fit_of(showings: [Showing], baseline: Int? = none) -> Fit {
+  seen = showings.map(it => Sighting {
+    listing: it.listing,
+    position: it.position,
+    is_clicked: it.is_clicked,
+  })
+
+  plain_fit.of(seen, baseline)
+}
+
+// `grouped` has the positions that can be compared with any other.
+fn expect_positions(filters: Str, showings: [Showing], fit: Fit, grouped: [Int]) {
   report = json.parse(reader().get("/positions?{filters}").body)
   rows = report.at("positions").items().list()
   expect rows.map(row => row.at("position").int())
@@ -163,7 +174,14 @@ fn expect_positions(filters: Str, showings: [Showing], fit: Fit) {
     expect_actions(row, here)
 
     estimate = fit.estimates.get(position)
-    obstacle: Text = if shared == 0 { "no_shared_listings" } else { "too_few_clicks" }
+    obstacle: Text = if grouped.has(position) {
+      "not_comparable_with_baseline"
+    } else if shared == 0 {
+      "no_shared_listings"
+    } else {
+      "too_few_clicks"
+    }
+
     expect row.at("compared_with").opt_int() == estimate?.compared_with
     expect row.at("why_not").opt_text() == if estimate is none { some(obstacle) } else { none }
     expect_figure(row.at("advantage"), estimate?.advantage)
@@ -298,14 +316,10 @@ fn expect_reports_to_match(accepted: [Post], span: Span = Span {}) {
   expect_dead_ends(span.filters(), searches, showings)
   for device in devices {
     on_device = showings.filter(it => it.search.device == device)
-    fit = plain_fit.of(on_device.map(it => Sighting {
-      listing: it.listing,
-      position: it.position,
-      is_clicked: it.is_clicked,
-    }))
+    fit = fit_of(on_device)
 
     chosen = "device={device}&{span.filters()}"
-    expect_positions(chosen, on_device, fit)
+    expect_positions(chosen, on_device, fit, fit.estimates.keys())
     expect_appeal(chosen, on_device, fit)
     expect_daily(chosen, searches.filter(it => it.device == device), on_device, fit)
 
@@ -461,5 +475,27 @@ test "a range is reported as if nothing else had been posted, and its days add u
   with_server(() => {
     _ = send_all(span.posts_among(accepted))
     expect reports_on(Span {}) == reports
+  })
+}
+
+test "any baseline gives the plain count, and the plain fit around that position" (seed: u64)
+    with scenarios {
+  set_time_limit(120s)
+  var rng = random.new(seed)
+  with_server(() => {
+    accepted = send_all(made_up_posts(edit rng))
+    for span in [Span {}, made_up_span(edit rng)] {
+      showings = showings_in(span.posts_among(accepted)).filter(it => it.search.device == "mobile")
+      grouped = fit_of(showings).estimates.keys()
+
+      // No search has a seventh result.
+      for baseline in 1..=7 {
+        filters = "device=mobile&{span.filters()}&baseline={baseline}"
+        fit = fit_of(showings, baseline)
+        expect_positions(filters, showings, fit, grouped)
+        expect_appeal(filters, showings, fit)
+        expect_appeal("{filters}&ranker=v1", showings.filter(it => it.search.ranker == "v1"), fit)
+      }
+    }
   })
 }

@@ -14,22 +14,23 @@ pub fn Fit.weight(self, position: Int) -> F64? {
   if estimate.compared_with == @baseline { estimate.advantage } else { none }
 }
 
-pub fn of(seen: [Sighting]) -> Fit {
+// With a chosen baseline, just its group is fitted, and that position is held at 1.
+pub fn of(seen: [Sighting], chosen: Int? = none) -> Fit {
   positions = Set.of(seen.map(it => it.position)).keys().sorted()
   reach = Map.of(positions, position => (position, beaten_by(position, seen)))
 
-  var fit = Fit { estimates: Map(), baseline: none }, most_clicks = 0
-  for top in positions {
-    group = positions.filter(other => reach[top].has(other) and reach[other].has(top))
-    if group.size < 2 or group[0] != top { continue }
+  var fit = Fit { estimates: Map(), baseline: chosen }, most_clicks = 0
+  for base in positions {
+    group = positions.filter(other => reach[base].has(other) and reach[other].has(base))
+    if group.size < 2 or (chosen else group[0]) != base { continue }
 
     inside = seen.filter(it => group.has(it.position))
-    for position, advantage in advantages(group, inside) {
-      fit.estimates[position] = Estimate { compared_with: top, advantage }
+    for position, advantage in advantages([base] + group.filter(it => it != base), inside) {
+      fit.estimates[position] = Estimate { compared_with: base, advantage }
     }
 
     clicks = inside.count(it => it.is_clicked)
-    if clicks > most_clicks { (fit.baseline, most_clicks) = (top, clicks) }
+    if clicks > most_clicks { (fit.baseline, most_clicks) = (base, clicks) }
   }
 
   fit
@@ -46,7 +47,8 @@ fn beaten_by(start: Int, seen: [Sighting]) -> Set<Int> {
   }
 }
 
-// Fits the appeals to the advantages and the advantages to the appeals, until they settle.
+// Fits the appeals to the advantages and the advantages to the appeals, until they settle. They're
+// over the group's first member.
 fn advantages(group: [Int], seen: [Sighting]) -> Map<Int, F64> {
   listings = seen.group_by(it => it.listing).values().map(own => {
     (F64(own.count(it => it.is_clicked)), group.map(at => F64(own.count(it => it.position == at))))
