@@ -22,7 +22,9 @@ SEARCHES, RESULTS, LISTINGS, RANKERS, DAYS = 300_000, 25, 50_000, 3, 90
 WEEK, ALL_DAYS = "since=2027-02-01&until=2027-02-07", "since=2027-01-01"
 REPORTS = [
     "/positions?device=mobile&",
+    "/positions?device=mobile&baseline=25&",
     "/appeal?device=mobile&",
+    "/appeal?device=mobile&baseline=25&",
     "/appeal?device=mobile&ranker=v1&",
     "/quality?",
     "/dead-ends?",

@@ -159,6 +159,31 @@ def check_quota():
     assert counts() == (1, 1, 1)
 
 
+def check_baseline(filters, baseline):
+    """All of these positions are in one group, so a baseline only rescales the figures."""
+    usual = get(f"/positions?{filters}")["positions"]
+    factor = usual[baseline - 1]["advantage"]
+    moved = get(f"/positions?{filters}&baseline={baseline}")["positions"]
+    assert len(moved) == len(usual) and moved[baseline - 1]["advantage"] == 1
+    for was, row in zip(usual, moved):
+        assert row == dict(was, compared_with=baseline, advantage=row["advantage"]), row
+        assert is_product(was["advantage"], row["advantage"], factor), row
+
+    usual = {row["listing"]: row for row in get(f"/appeal?{filters}&limit=1000")["listings"]}
+    moved = get(f"/appeal?{filters}&limit=1000&baseline={baseline}")
+    assert (moved["baseline_position"], len(moved["listings"])) == (baseline, len(usual))
+    for row in moved["listings"]:
+        was = usual.pop(row["listing"])
+        for figure in ["appeal", "booking_appeal"]:
+            assert is_product(row.pop(figure), was.pop(figure), factor), row
+        assert row == was, row
+
+
+def is_product(product, a, b):
+    """Each of the three was rounded to six digits."""
+    return math.isclose(product, a * b, rel_tol=1.5e-5)
+
+
 def check_largest():
     """Every field is at its limit, and every listing is at 20 of the 500 positions."""
     rng = random.Random(2)
@@ -188,6 +213,9 @@ def check_largest():
         assert get(f"{path}device={device}&{widest}") == get(f"{path}device={device}"), path
     assert get(f"/daily?device={device}&{widest}")["total"] == 20
     assert get(f"/dead-ends?min_times=1&limit=1000&{widest}")["queries"] == []
+
+    check_baseline(f"device={device}", 3)
+    check_baseline(f"device={device}&{widest}", 500)
 
 
 def check_undated(reports):
