@@ -77,6 +77,11 @@ pub fn Advantages.against(take self, baseline: Position) -> Advantages {
     if @keep_to(island) { result.keep_to(island) }
   }
 
+  claim result.evidence == @evidence
+  claim every estimate in result.estimates {
+    if estimate is :compared(found) { found.reference == baseline }
+  }
+
   estimates = @estimates.map(estimate => match (estimate, @estimates[baseline]) {
     (:unknown(_), _) => estimate
     (:compared(found), :compared(base)) if found.reference == base.reference =>

@@ -62,6 +62,7 @@ fn report(table: Tallies, wanted: Wanted) -> Report {
   claim allowed.is_connected(table, wanted.device)
   claim result.is_made_from(tallies.histories(table, wanted.device, wanted.ranker), allowed)
   claim result.rests_on(wanted.min_shown)
+  claim wanted.baseline is none or result.baseline_position == wanted.baseline
 
   // The advantages come from every ranker, since listings mostly move when the ranker changes.
   var histories = tallies.histories(table, wanted.device)
@@ -99,6 +100,9 @@ fn row(history: History, scale: Scale) -> Row {
   for at, cell in history.cells {
     spec used = history.cells[..at].filter(it => scale.has(it.position))
 
+    invariant all.shown == history.cells[..at].sum(it => it.counts.shown)
+    invariant all.clicks == history.cells[..at].sum(it => it.counts.clicks)
+    invariant all.bookings == history.cells[..at].sum(it => it.counts.bookings)
     invariant on_scale.shown == used.sum(it => it.counts.shown)
     invariant on_scale.clicks == used.sum(it => it.counts.clicks)
     invariant on_scale.bookings == used.sum(it => it.counts.bookings)
@@ -133,10 +137,14 @@ spec fn Report.rests_on(self, showings: Int) -> Bool {
   every it in @listings { it.appeal is none or it.adjusted_shown >= showings }
 }
 
+// The plain counts are of the whole history, so they don't depend on the baseline.
 spec fn Row.is_made_from(self, history: History, scale: Scale) -> Bool {
   used = history.cells.filter(it => scale.has(it.position))
   exposure = exposure_of(used, scale)
   @listing == history.listing
+    and @shown == history.cells.sum(it => it.counts.shown)
+    and @clicks == history.cells.sum(it => it.counts.clicks)
+    and @bookings == history.cells.sum(it => it.counts.bookings)
     and @adjusted_shown == used.sum(it => it.counts.shown)
     and is_rate(@appeal, used.sum(it => it.counts.clicks), exposure)
     and is_rate(@booking_appeal, used.sum(it => it.counts.bookings), exposure)

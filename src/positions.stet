@@ -60,6 +60,18 @@ fn report(table: Tallies, device: Label, baseline: Position?) -> Report {
       and (it.why_not is none) == (it.advantage is not none)
   }
 
+  // With a baseline, no row is compared with any other position.
+  claim every it in result.positions {
+    baseline is none or it.compared_with is none or it.compared_with == baseline
+  }
+
+  // The counts don't depend on the baseline.
+  spec seen = advantage.on_device(table, device).evidence
+  claim every it in result.positions {
+    seen.get(it.position)?.counts
+      == Counts { shown: it.shown, clicks: it.clicks, bookings: it.bookings }
+  }
+
   var advantages = advantage.on_device(table, device)
   if baseline is some(chosen) { advantages = advantages.against(chosen) }
 

@@ -29,6 +29,7 @@ pub spec fn Scale.is_connected(self, table: Tallies, device: Label) -> Bool {
 
 pub fn Scale.on_device(table: Tallies, device: Label, chosen: Position? = none) -> Scale {
   claim result.is_connected(table, device)
+  claim chosen is none or result.baseline == chosen
 
   Scale.of(advantage.on_device(table, device), chosen)
 }
