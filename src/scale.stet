@@ -35,19 +35,23 @@ pub fn Scale.on_device(table: Tallies, device: Label, chosen: Position? = none) 
 }
 
 pub fn Scale.of(take estimated: Advantages, chosen: Position? = none) -> Scale {
+  // A position is on the scale only if it's in the baseline's group.
+  claim every position, advantage in result.advantages {
+    if advantage is not none {
+      estimated.estimates.get(position) is some(:compared(found))
+        and if chosen is some(at) {
+          estimated.estimates.get(at) is some(:compared(base)) and found.reference == base.reference
+        } else {
+          found.reference == result.baseline
+        }
+    }
+  }
+
   if chosen is some(baseline) { return Scale.around(baseline, estimated.against(baseline)) }
   Scale.around(top_of_busiest_group(estimated), estimated)
 }
 
 fn Scale.around(baseline: Size?, estimated: Advantages) -> Scale {
-  // A position is on the scale only if it was compared with the baseline.
-  claim every position, advantage in result.advantages {
-    if advantage is not none {
-      estimated.estimates.get(position) is some(:compared(found))
-        and found.reference == result.baseline
-    }
-  }
-
   advantages = estimated.estimates.map(estimate => {
     if estimate is :compared(found) and found.reference == baseline {
       some(found.advantage)
