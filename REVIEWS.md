@@ -70,3 +70,66 @@ listing of its own, and nothing else, twice at p with two clicks, and twice at p
   killed the server and cut its journal in half. It started with 92, and logged only that it had
   removed 147 bytes. That's the store's way of starting, so I don't count it as a bug, but README.md
   doesn't tell an operator to keep regular backups.
+
+## 2027-01-08, at f64a60a
+I ran the same code again, looking where the review above didn't, and found one more bug.
+
+### What I tried
+These all behaved as README.md and NOTES.md say:
+- 120 random sets of searches, posted in shuffled pages, with gaps in what was displayed and times in
+  several zones. 4,469 rows of `/quality` and `/daily` matched counts of my own, and scores that I
+  worked out from the advantages in `/positions`.
+- 143 `/daily` reports while 20,000 searches were being moved from day to day. Each counted every
+  search and click once.
+- Posts and lookups during up to eight long reports. All succeeded, and no post took over 0.35 s.
+- 40 kills in the first 40 ms of starting on the undated version's data, and a limit on file size
+  reached while posting (507, until it was lifted). No accepted post was lost.
+- A report that runs out of memory (507, and posts go on), a search grown to 500 of the longest ids
+  with both quotas full, and `min_percent` passing over 30,000 queries.
+- Doubled and mistyped JSON fields, huge numbers as parameters, a reused `idempotency-key`, and odd
+  token settings.
+
+### Bug
+**4. At README.md's own size, long ranges stop answering if the rankers get new versions.** Post what
+slow/size.py does: 300,000 searches of 25 results, over 50,000 listings and 90 days. Change just the
+ranker, so that each of the three gets a new version every week, which makes 39 in all:
+`ranker=f"v{n % RANKERS}.{n * DAYS // SEARCHES // 7}"`. Ask for one report at a time, with
+`since=2027-01-01`, while nothing is being posted.
+
+- Right answer: the reports, in seconds. SPEC.md is about reading them by ranker version, so versions
+  pile up in ordinary use. README.md measured three rankers, but names only the range as what makes
+  such a report slower, and puts the cutoff at twice this many searches.
+- What it did: four of the five reports got 504, "the request took too long".
+
+  | Report | 3 versions | 39 versions |
+  |-|-|-|
+  | `/positions` | 9.4 s | 504 after 30 s |
+  | `/appeal` | 8.9 s | 504 after 30 s |
+  | `/quality` | 9.4 s | 504 after 30 s |
+  | `/daily` | 16 s | 504 after 30 s |
+
+- After a restart, `/positions` still got 504, though with no range it reported on the very same
+  searches in 0.7 s. `/daily` took 5 s for 30 days, and 20 s for 60. A new version every day gave the
+  same four 504s. Unlike bug 2, this needs no long lists.
+
+### For the owner to decide
+- **A pinned top result is left out of the rankers' scores, which can reverse them.** Ranker `good`
+  always has `gem` first, and `bad` has `dud`. Under it, each shows x, y 100 times and y, x 100 times.
+  Each way, `good` gets 80, 10 and 5 clicks down the page, and `bad` 0, 12 and 6. With 36 clicks to
+  190, `bad` leads in `adjusted_dcg` by 0.136 to 0.113, and `/appeal` puts `gem` last, with a null
+  appeal. That follows rule 5, but only `baseline_position` and `adjusted_clicks` hint at it. Should a
+  score that leaves out most of a ranker's clicks say so?
+- **Showings at a position with no clicks don't count against a listing.** Show x, y and y, x ten
+  times each, with 4 and 2 clicks each way. Show w once at position 1, with a click, and 1,000 times
+  at position 3, with none. It tops `/appeal` by 1 to 0.4, with a `click_rate` of 0.001 and an
+  `adjusted_shown` of 1. README.md advises `min_shown`. Should its default be over 1?
+- **Long lists bring even the reports with no range near the cutoff.** I posted 50,000 searches over
+  100 cities, each with its city's 500 listings in a random order, all displayed, and position p
+  clicked with a chance of 0.3 / p. `/positions` took 22 s, `/quality` 28 s, and `/appeal` for just
+  one listing 24 s. Should README.md's Size give this limit?
+- **Long reports can fail together while the site posts.** On README.md's data, with about 300 posts
+  a second, two of four `/daily` reports on the whole range got 504. Eight at once then all got 503
+  after 18 s, when the store ended their reads. One at a time, 14 of 14 answered. That's the library's
+  way of holding off callers, but README.md says that four at once took 26 s.
+- **Some queries are shown misspelled.** `Ρόδος` is kept as `ρόδοσ`, and `Gießen` as `giessen`, so
+  `Maße` and `Masse` are one query. That's fair for matching, but NOTES.md says just "lower case".
