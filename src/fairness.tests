@@ -139,3 +139,39 @@ test "a ranker is scored by its order, however much of it was displayed" (seed: 
     expect means[0] == means[1] and means[0] <= means[2]
   })
 }
+
+// The crowd's two orders connect four positions. The other rankers all display the same few of
+// them, and their listings get 0, 1, 2 or 3 times as many clicks at each.
+test "a ranker's score follows its own clicks, wherever it displayed nothing" (seed: u64)
+    with scenarios {
+  set_time_limit(120s)
+  var rng = random.new(seed), page = List.filled_by(4, at => Int(at))
+  device = made_up_device(edit rng, "mobile")
+  with_server(() => {
+    device.post_round("crowd", 0, page, page)
+    device.post_round("crowd", 1, page[1..] + [0], page)
+
+    rng.shuffle(edit page)
+    displayed = page[..rng.between(1, 3)]
+    for times in 0..=3 {
+      // Each has its own copy of the listings, which stay where they are.
+      alike = Device {
+        ..device,
+        appeal: List.filled(22, Int(times)),
+        booking_appeal: List.filled(22, 0),
+      }
+
+      alike.post_round("times-{times}", 0, List.filled_by(4, at => 6 + times * 4 + at), displayed)
+    }
+
+    report = json.parse(reader().get("/quality").body)
+    rows = report.at("rankers").items().list()[1..]
+    gains = rows.map(row => row.at("adjusted_dcg").float())
+    mean = rows[1].at("adjusted_mean_position").float()
+    expect gains[0] == 0.0 and rows[0].at("adjusted_mean_position").json() == "null"
+    for times in 2..=3 {
+      expect (gains[times] / gains[1] / F64(times) - 1.0).abs() < 2e-5
+      expect (rows[times].at("adjusted_mean_position").float() - mean).abs() < 2e-5
+    }
+  })
+}

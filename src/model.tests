@@ -275,10 +275,14 @@ fn expect_ranker(
 
   used = showings.filter(it => fit.weight(it.position) is not none)
 
+  at_device_rates = used.filter_map(it => click_rate_at(it.position, on_device)).sum()
+  standing = share(F64(used.count(it => it.is_clicked)), at_device_rates)
+
   // Each of the device's showings gets the part of a click that this ranker gets at its position.
   clicks = on_device.filter_map(showing => {
-    rate = click_rate_at(showing.position, showings) else click_rate_at(showing.position, on_device)
-    some((F64(showing.position), (try rate) / (try fit.weight(showing.position))))
+    guess = (try click_rate_at(showing.position, on_device)) * (try standing)
+    rate = click_rate_at(showing.position, showings) else guess
+    some((F64(showing.position), rate / (try fit.weight(showing.position))))
   })
 
   gain = clicks.sum(((position, weight)) => weight / (position + 1.0).log2())
