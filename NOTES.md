@@ -1,10 +1,5 @@
 # Notes
 
-## Open questions
-- The ticket for `baseline=P` compares every row with P, but rule 5 forbids that for a position
-  outside P's group. Such a row gets no advantage, so that one column never mixes two measures.
-  Should it keep the comparison with the top of its own group instead?
-
 ## Rules that must always hold
 1. A click or a booking counts only for a listing that was shown in that search.
 2. It counts at most once, however often it's sent.
@@ -20,6 +15,8 @@
    accepted posts came in. So a ranker's daily counts add up to its counts in `/quality` for the
    same range.
 10. Choosing a baseline never changes a row's `shown`, `clicks` or `bookings`.
+11. A ranker's score at positions that it never displayed follows its own clicks elsewhere, so other
+    rankers' clicks never lift one that got none above 0.
 
 ## Other rules that a user would notice
 - Ids, devices and rankers are compared byte for byte, so `Mobile` and `mobile` are two devices.
@@ -44,8 +41,8 @@
 - The order of arrival can decide which post gets 409. Of two searches that contradict each other,
   the first is kept. At the quota, a click is refused before the post that displays its listing, and
   counts after it.
-- A ranker doesn't lose `adjusted_dcg` by returning fewer results. That shows in
-  `search_click_rate`, which isn't adjusted for how much was displayed.
+- A ranker's scores treat a result that it didn't return as they do one that wasn't displayed.
+  `search_click_rate` isn't adjusted for how much was displayed.
 - A booking isn't a click, and counts whether or not its click arrives. But a search that led to a
   booking is never a dead end.
 - There's no cutoff for clicks. A search is a dead end until its first click or booking counts.

@@ -4,7 +4,8 @@
 // Weighted like that, clicks say where a ranker puts the appealing listings.
 //
 // A result that wasn't displayed mustn't count as ignored. So a ranker is judged by its click rate
-// at each position, as if it had displayed that position as often as the whole device did.
+// at each position, as if it had displayed that position as often as the whole device did. Where it
+// displayed nothing, that rate is a guess, which follows its own clicks elsewhere.
 import json { Json }
 import time { Date }
 import server/http { Request }
@@ -130,15 +131,34 @@ fn Weights.add(edit self, position: Position, clicks: F64, scale: Scale) {
 // Weighs the clicks that this ranker would have had from all of the device's traffic.
 fn Sums.weights(self, traffic: Traffic, scale: Scale) -> Weights {
   var weights = Weights {}
+  standing = @standing(traffic, scale) else return weights
   for position, on_device in traffic.by_position {
-    // Where the ranker displayed nothing, it's taken to be no better or worse than the rest.
-    seen = @by_position.get(position) else on_device
-    click_rate = F64(seen.clicks) / F64(seen.shown)
-    weights.add(position, click_rate * F64(on_device.shown), scale)
+    rate = if @by_position.get(position) is some(own) {
+      click_rate(own)
+    } else {
+      click_rate(on_device) * standing
+    }
+
+    weights.add(position, rate * F64(on_device.shown), scale)
   }
 
   weights
 }
+
+// The ranker's clicks on the scale, for each one that its showings there would have had at the
+// device's rates. It has none if it displayed nothing there.
+fn Sums.standing(self, traffic: Traffic, scale: Scale) -> F64? {
+  var expected = 0.0
+  for position, on_device in traffic.by_position {
+    if scale.advantages[position] is not none and @by_position.get(position) is some(own) {
+      expected += F64(own.shown) * click_rate(on_device)
+    }
+  }
+
+  if expected > 0.0 { F64(@on_scale.clicks) / expected } else { none }
+}
+
+fn click_rate(counts: Counts) -> F64 { F64(counts.clicks) / F64(counts.shown) }
 
 pub fn sums_by_ranker(table: Tallies, device: Label, scale: Scale) -> Map<Text, Sums> {
   claim every ranker: Label {

@@ -66,13 +66,14 @@ test "the better ranker still scores higher when its travelers don't scroll" {
   })
 }
 
-test "a position that a ranker never displayed counts neither for it nor against it" {
+test "where a ranker displayed nothing, it gets the device's rate times its standing" {
   with_server(() => {
     post_swap_experiment()
     post_traffic("v3", 48, [("gem", 24), ("plain", 3)], depth: 1)
 
-    // The second position's appeal is 5 / 12 under the others: 0.5 + 5 / 12 / 2 / log2(3).
-    expect reader().get("/quality?ranker=v3").json_at("rankers.0.adjusted_dcg") == "0.631444"
+    // At the device's rate it would have had 20 clicks, so its standing is 1.2. The second
+    // position's appeal is 5 / 12 under the others: 0.5 + 1.2 * 5 / 12 / 2 / log2(3).
+    expect reader().get("/quality?ranker=v3").json_at("rankers.0.adjusted_dcg") == "0.657732"
   })
 }
 
