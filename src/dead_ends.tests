@@ -1,4 +1,4 @@
-import server/scenarios
+import server/scenarios { kill, start }
 import ./scenes { book, click, reader, search_body, site, with_server }
 
 with scenarios
@@ -49,6 +49,39 @@ test "the worst queries come first, in pages, and mostly successful ones can be 
     expect dead_ends("min_percent=76").json_at("queries") == second.json_at("queries")
     expect dead_ends("min_times=3").json_at("queries") == first.json_at("queries")
     expect dead_ends("min_times=0").status() == 400
+  })
+}
+
+fn search_three_cities() {
+  for query in ["oslo", "paris", "rome"] {
+    for n in 0..2 { search("{query}-{n}", query) }
+  }
+}
+
+fn expect_to_be_refused(from: Str, filters: Str = "") {
+  reply = dead_ends("from={from.percent_encode()}&{filters}")
+  expect reply.status() == 400 and reply.text_at("field") == "from"
+}
+
+test "a from that isn't a page's next is refused" {
+  with_server(() => {
+    search_three_cities()
+    for from in ["junk", "2", "2027/01/05", "20270105", "2027-1-5", "05.01.2027", "2027-01-05"] {
+      expect_to_be_refused(from)
+    }
+  })
+}
+
+test "an empty from gives the first page, whose next outlasts more posts and a restart" {
+  with_server(() => {
+    search_three_cities()
+    first = dead_ends("from=&limit=1")
+    expect first.text_at("queries.0.query") == "oslo"
+
+    search("oslo-2", "oslo")
+    kill()
+    start([])
+    expect dead_ends("limit=1&from={first.text_at("next")}").text_at("queries.0.query") == "paris"
   })
 }
 
