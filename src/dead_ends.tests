@@ -1,3 +1,4 @@
+import random
 import server/scenarios { kill, start }
 import ./scenes { book, click, reader, search_body, site, with_server }
 
@@ -82,6 +83,42 @@ test "an empty from gives the first page, whose next outlasts more posts and a r
     kill()
     start([])
     expect dead_ends("limit=1&from={first.text_at("next")}").text_at("queries.0.query") == "paris"
+  })
+}
+
+type Query = Text where it.size <= 1000
+
+// Each page's `next` has a query in it, so the queries are drawn too.
+test "a from is taken just if it's a page's next, with or without a range" (
+  queries: [Query; 3],
+  other: Query,
+  seed: u64,
+) {
+  set_time_limit(120s)
+  var rng = random.new(seed)
+  with_server(() => {
+    if not other.is_empty() { expect_to_be_refused(other) }
+    for n, query in queries[..] + ["oslo", "rome"] {
+      body = search_body("s{n}", ["a"], query: query).put("time", "2027-01-04T12:00:00Z")
+      expect site().post("/searches", body.finish()).status() == 201
+    }
+
+    for filters in ["min_times=1", "min_times=1&since=2027-01-04"] {
+      all = dead_ends(filters)
+      var page = dead_ends("{filters}&limit=1")
+      for at in 1..all.int_at("queries.size") {
+        next: Text = page.text_at("next")
+        cut = rng.between(1, next.size - 1)
+        for slip in [next[..cut], next[cut..], "{next} ", "AAAA{next}", "{next}AAAA"] {
+          expect_to_be_refused(slip, filters)
+        }
+
+        page = dead_ends("{filters}&limit=1&from={next}")
+        expect page.json_at("queries.0") == all.json_at("queries.{at}")
+      }
+
+      expect page.json_at("next") == "null"
+    }
   })
 }
 
