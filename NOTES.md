@@ -56,6 +56,5 @@
   400. A leap second belongs to the day that it ends.
 - A range's ends may be dates outside 2000 to 2099.
 - A parameter that a report doesn't take gets 400 even if it's empty.
-- `/dead-ends` refuses a `from` that begins like YYYY-MM-DD, even if there's no such date. Any other
-  `from` that isn't a page's `next` gives the first page. A `next` doesn't carry its range, so send
-  the range again with it.
+- A `next` doesn't carry its range, so send the range again with it. One from a report with a range
+  gives the first page if it's sent with none, and so does the reverse.

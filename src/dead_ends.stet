@@ -1,12 +1,15 @@
 // The report on the queries whose searches keep ending without a click.
+import error
 import json { Json }
 import time { Date }
 import server/http { Request }
+import server/store
 import server/verbs { Verbs }
 import ./callers { Reader }
 import ./days { Range }
 import ./figures { refuse_other_parameters, PageSize }
-import ./state { database }
+import ./outcomes { ByQuery, Outcomes }
+import ./state { State, database }
 import ./totals
 
 pub fn add_routes(edit router: http.Router<Text>) { router.read("GET /dead-ends", show) }
@@ -14,21 +17,12 @@ pub fn add_routes(edit router: http.Router<Text>) { router.read("GET /dead-ends"
 type Times = Int where it >= 1
 type Percent = Int where 0 <= it <= 100
 
-// The store gives the first page for a cursor that it doesn't know, so a date would pass unnoticed.
-type Cursor = Text where not begins_like_a_date(it), "takes a page's next, so give a date as since"
-
-fn begins_like_a_date(text: Str) -> Bool {
-  text.size >= 10 and every at in 0..10 {
-    if at == 4 or at == 7 { text[at] == '-' } else { text[at].is_digit() }
-  }
-}
-
 data Wanted is http.Query {
   since: Date?,
   until: Date?,
   min_times: Times = 2,
   min_percent: Percent = 0,
-  from: Cursor = "",
+  from: Text = "",
   limit: PageSize = 100,
 }
 
@@ -41,6 +35,7 @@ fn show(_: Reader, request: Request, wanted: Wanted) -> Report {
   refuse_other_parameters(request, ["since", "until", "min_times", "min_percent", "from", "limit"])
   range = Range.between(wanted.since, wanted.until)
   database.read(request, state => {
+    check_cursor(wanted.from, state)
     by_query = totals.in_range(state, range, needs_tallies: _ => false).by_query
     repeated = by_query.all_by(it => it.worst_first).through(-wanted.min_times)
     page = repeated.page(wanted.from, wanted.limit, (query, ended) => {
@@ -55,4 +50,23 @@ fn show(_: Reader, request: Request, wanted: Wanted) -> Report {
 
     Report { queries: page.items, next: page.next }
   })
+}
+
+// The store gives the first page for a cursor that it doesn't know, so a date would pass unnoticed.
+fn check_cursor(from: Str, state: State) {
+  // With a range, a page's next is from a new table, and otherwise it's from the saved one.
+  if from.is_empty() or is_cursor(from, store.Table()) or is_cursor(from, state.by_query) { return }
+  fail error.with_field(error.bad_request("takes a page's next, so give a date as since"), "from")
+}
+
+// Only the store can read its cursors. So this gives a copy of the table a row ahead of any that a
+// page could have ended on, and sees whether the store passes over it.
+fn is_cursor(text: Str, table: ByQuery) -> Bool {
+  ahead_of_all = Outcomes { dead_ends: Int.max_value() }
+  var scratch = copy table
+
+  // allow(lost-edit): the row is only there for the page below.
+  scratch.put("", ahead_of_all)
+  page = scratch.all_by(it => it.worst_first).page(text, 1, (_, ended) => ended)
+  not page.items.has(ahead_of_all)
 }

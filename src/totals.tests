@@ -112,7 +112,7 @@ test "each report still takes all of its own parameters" {
       "/positions?device=mobile",
       "/appeal?device=mobile&ranker=v1&listing=inn&min_shown=1&offset=0&limit=1",
       "/quality?device=mobile&ranker=v1",
-      "/dead-ends?min_times=1&min_percent=1&from=stale&limit=1",
+      "/dead-ends?min_times=1&min_percent=1&from=&limit=1",
       "/daily?device=mobile&ranker=v1&offset=0&limit=1",
     ] {
       expect get("{path}&%73ince=2027-01-04&until=2027-01-05").status() == 200
