@@ -1,0 +1,44 @@
+import json
+import server/scenarios
+import ./scenes { click, reader, search_body, site, with_server }
+
+// Displays a listing twice at this position, and nothing else.
+fn show_twice(listing: Str, position: Size, clicks: Int) {
+  results = List.filled_by(position - 1, at => "unseen-{at}") + [listing]
+  for n in 0..2 {
+    id = "{listing}-{position}-{n}"
+    body = search_body(id, results).put("displayed", results.last_items(1))
+    expect site().post("/searches", body.finish()).status() == 201
+    if n < clicks { expect click(id, listing).status() == 201 }
+  }
+}
+
+fn advantage_at(position: Int, baseline: Str = "") -> F64 {
+  report = json.parse(reader().get("/positions?device=mobile&baseline={baseline}").body)
+  report.at("positions").item(position - 1).at("advantage").float()
+}
+
+// Counts the digits of a JSON number, from the first that isn't 0 to the last.
+fn significant_digits(written: Str) -> Int {
+  written.lower_ascii().cut('e').0.replace(".", "").trim_chars("0").size
+}
+
+test "very large and very small figures have six digits" with scenarios {
+  with_server(() => {
+    // Each position has half the advantage of the one above.
+    for position in 1..=59 {
+      show_twice("h{position}", position, clicks: 2)
+      show_twice("h{position}", position + 1, clicks: 1)
+    }
+
+    expect advantage_at(59) == 3.46945e-18 and advantage_at(60) == 1.73472e-18
+    expect advantage_at(5, baseline: "40") == 34359700000.0
+    expect advantage_at(13, baseline: "60") == 140737000000000.0
+
+    for baseline in ["", "40", "60"] {
+      report = json.parse(reader().get("/appeal?device=mobile&baseline={baseline}").body)
+      appeals = report.at("listings").items().map(row => row.at("appeal").json())
+      expect appeals.size == 59 and appeals.all(it => significant_digits(it) <= 6)
+    }
+  })
+}
