@@ -42,3 +42,16 @@ test "very large and very small figures have six digits" with scenarios {
     }
   })
 }
+
+// The fit keeps ratios within e to the 600th, which is about 1e261.
+type Exponent = Int where -290 <= it <= 280
+
+test "a figure of any size is written as its nearest six digits" (digits: u32, exponent: Exponent) {
+  exact = F64.from_decimal(digits, exponent)
+  for figure in [rounded(exact), ratio(exact * 3.0, 3.0) else panic("3 isn't 0")] {
+    expect significant_digits(json.encode(figure)) <= 6
+
+    // That's half of the sixth digit, and a little for floating point.
+    expect (figure - exact).abs() <= F64.from_decimal(50_001, exponent + "{digits}".size - 11)
+  }
+}
