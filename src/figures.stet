@@ -19,8 +19,11 @@ pub type PageSize = Int where 1 <= it <= 1000
 // Rounds a figure that isn't negative to six significant digits.
 pub fn rounded(figure: F64) -> F64 {
   if figure == 0.0 { return 0.0 }
-  scale = 10.0.pow(5.0 - figure.log10().floor())
-  (figure * scale).round() / scale
+  places = 5 - (figure.log10().floor().to_int() else panic("a figure is finite"))
+  digits = (figure * 10.0.pow(F64(places))).round().to_int() else panic("it has about six digits")
+
+  // Most powers of ten aren't exact in floating point, so dividing by one would add digits.
+  F64.from_decimal(digits, -places)
 }
 
 expect rounded(0.49999999) == 0.5 and rounded(2.0 / 3.0) == 0.666667 and rounded(0.0) == 0.0
