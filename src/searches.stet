@@ -15,10 +15,33 @@ pub type Position = Int where 1 <= it <= max_results
 pub type Ranking = List<Id>
   where it.size <= max_results, "has over 500 results", is_distinct(it), "has a listing twice"
 
+// This and `are_among` run whenever a saved search is read, so each takes just one pass.
 fn is_distinct(listings: [Id]) -> Bool {
-  every at in 0..listings.size {
+  claim result == every at in 0..listings.size {
     every earlier in 0..at { listings[earlier] != listings[at] }
   }
+
+  var seen = Set<Str>()
+  seen.reserve(listings.size)
+  for listing in listings {
+    if not seen.add(listing) { return false }
+  }
+
+  true
+}
+
+fn are_among(listings: Set<Id>, results: [Id]) -> Bool {
+  claim result == listings.all(listing => results.has(listing))
+
+  var unseen = copy listings
+  for at, listing in results {
+    invariant every id: Id { unseen.has(id) == (listings.has(id) and not results[..at].has(id)) }
+
+    if unseen.is_empty() { break }
+    unseen.swap_remove(listing)
+  }
+
+  unseen.is_empty()
 }
 
 pub data Search {
@@ -28,7 +51,7 @@ pub data Search {
   results: Ranking,
   displayed: Set<Id>,  // The results that reached the screen.
   day: Day? = none,    // The earliest that any post gave.
-} where displayed.all(listing => results.has(listing))
+} where are_among(displayed, results)
 
 // Returns whether this says all that an earlier version of the search said.
 pub fn Search.extends(self, earlier: Search) -> Bool {

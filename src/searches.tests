@@ -18,3 +18,11 @@ test "posts that contradict each other aren't merged" {
   expect first.merged(Search { ..first, device: "desktop" }) is none
   expect first.merged(Search { ..first, ranker: "v2" }) is none
 }
+
+type Place = Int where 0 <= it < max_results
+
+test "the longest ranking is refused if it has any listing twice" (from: Place, to: Place) {
+  var results = List.filled_by<Id>(max_results, at => "hotel-{at}")
+  results[to] = copy results[from]
+  expect (Ranking.of(results) is none) == (from != to)
+}

@@ -199,6 +199,8 @@ def check_largest():
     posts += [("/clicks", dict(search=f"{1:s>128}", listing=name)) for name in names]
     posts += [("/bookings", dict(search=f"{0:s>128}", listing=f"{n:y>128}")) for n in range(2000)]
     post_all(posts)
+    repeated = dict(fields, id="repeated", results=names[:-1] + names[:1])
+    assert b"has a listing twice" in call("POST", "/searches", repeated, statuses=[400])
 
     positions = get(f"/positions?device={device}")["positions"]
     assert len(positions) == 500 and all(math.isfinite(row["advantage"]) for row in positions)
