@@ -8,10 +8,11 @@ import server/verbs { Verbs }
 import ./callers { Reader }
 import ./days { Day, Range }
 import ./figures { PageSize, refuse_other_parameters }
+import ./join { Counts, SearchLog }
 import ./outcomes { Outcomes }
 import ./quality { Sums }
 import ./scale { Scale }
-import ./searches { Label }
+import ./searches { Label, Position }
 import ./state { State, database }
 import ./totals
 
@@ -39,12 +40,18 @@ fn show(_: Reader, request: Request, wanted: Wanted) -> Report {
 
 fn report(state: State, range: Range, wanted: Wanted) -> Report {
   device = wanted.device
-  counted = totals.in_range(state, range, it => it == device)
+  var groups = Groups()
+  counted = totals.in_range(state, range, it => it == device, log => add(edit groups, log, device))
+  if range.is_everything() {
+    for id in state.ids_in(range) {
+      add(edit groups, state.logs.get(id) else panic("the id came from this table"), device)
+    }
+  }
+
   scale = Scale.on_device(counted.tallies, device)
   traffic =
     quality.traffic_on(counted, device, quality.sums_by_ranker(counted.tallies, device, scale))
 
-  groups = by_day_and_ranker(state, range, device, scale)
   chosen = groups.keys()
     .filter(((_, ranker)) => (wanted.ranker else ranker) == ranker)
     .sorted_by(((day, ranker)) => (day?.day_number() else Int.max_value(), ranker[..]))
@@ -52,34 +59,26 @@ fn report(state: State, range: Range, wanted: Wanted) -> Report {
   page = chosen[min(wanted.offset, chosen.size)..].first_items(wanted.limit)
   rows = page.map(((day, ranker)) => {
     group = groups[(day, ranker)]
-    Row { day, figures: Flat(quality.row(device, ranker, group.ended, group.sums, traffic, scale)) }
+    var sums = Sums {}
+    for position, counts in group.by_position { sums.add(position, counts, scale) }
+    Row { day, figures: Flat(quality.row(device, ranker, group.ended, sums, traffic, scale)) }
   })
 
   Report { total: chosen.size, days: rows }
 }
 
 // One ranker's searches on one day, or its undated ones.
-type Group { ended: Outcomes = Outcomes {}, sums: Sums = Sums {} }
+type Group { ended: Outcomes = Outcomes {}, by_position: Map<Position, Counts> = Map() }
+type Groups = Map<(Day?, Label), Group>
 
-fn by_day_and_ranker(
-  state: State,
-  range: Range,
-  device: Label,
-  scale: Scale,
-) -> Map<(Day?, Label), Group> {
-  var groups = Map<(Day?, Label), Group>()
-  for id in state.ids_in(range) {
-    log = state.logs.get(id) else panic("a search that's listed under a day is saved")
-    search = log.search else continue
-    if search.device != device { continue }
+fn add(edit groups: Groups, log: SearchLog, device: Label) {
+  search = log.search else return
+  if search.device != device { return }
 
-    edit group = groups.get_or_insert((search.day, search.ranker), Group {})
-    group.ended = group.ended.replacing(Outcomes {}, outcomes.of_log(log))
-    for at, listing in search.results {
-      counts = log.counts_for(listing)
-      if counts.shown > 0 { group.sums.add(at + 1, counts, scale) }
-    }
+  edit group = groups.get_or_insert((search.day, search.ranker), Group {})
+  group.ended = group.ended.replacing(Outcomes {}, outcomes.of_log(log))
+  for at, listing in search.results {
+    counts = log.counts_for(listing)
+    if counts.shown > 0 { quality.add_at(edit group.by_position, at + 1, counts) }
   }
-
-  groups
 }

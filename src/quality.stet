@@ -94,7 +94,7 @@ pub fn Sums.add(edit self, position: Position, counts: Counts, scale: Scale) {
   add_at(edit @by_position, position, counts)
 }
 
-fn add_at(edit by_position: Map<Position, Counts>, position: Position, counts: Counts) {
+pub fn add_at(edit by_position: Map<Position, Counts>, position: Position, counts: Counts) {
   edit total = by_position.get_or_insert(position, Counts {})
   total = total.plus(counts)
 }

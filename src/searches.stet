@@ -35,7 +35,9 @@ fn are_among(listings: Set<Id>, results: [Id]) -> Bool {
 
   var unseen = copy listings
   for at, listing in results {
-    invariant every id: Id { unseen.has(id) == (listings.has(id) and not results[..at].has(id)) }
+    invariant every id: Id {
+      unseen.has(id) == (listings.has(id) and not results[..at].has(id))
+    }
 
     if unseen.is_empty() { break }
     unseen.swap_remove(listing)

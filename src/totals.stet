@@ -15,7 +15,14 @@ import ./tallies { Key, Tallies }
 pub data Totals { tallies: Tallies, by_ranker: outcomes.ByRanker, by_query: outcomes.ByQuery }
 
 // Most of the time goes on the tallies, so a device's may be left out unless `needs_tallies`.
-pub fn in_range(state: State, range: Range, needs_tallies: pure fn(Label) -> Bool) -> Totals {
+// `on_read` is given each of a range's searches, so that a report needn't read them again. With
+// neither end, none are read.
+pub fn in_range(
+  state: State,
+  range: Range,
+  needs_tallies: pure fn(Label) -> Bool,
+  on_read: fn(SearchLog) = ignore,
+) -> Totals {
   // They're the totals of any server that has saved just this range's searches.
   claim every other: State {
     if recount.agrees_with(state)
@@ -46,6 +53,7 @@ pub fn in_range(state: State, range: Range, needs_tallies: pure fn(Label) -> Boo
     log = state.logs.get(id) else panic("a search that's listed under a day is saved")
     outcomes.count_change(edit by_ranker, edit by_query, SearchLog {}, log)
     if log.search is some(search) and needs_tallies(search.device) { batch.add(log) }
+    on_read(log)
     spec counted = counted.with_entry(id, log)
   }
 
@@ -62,6 +70,8 @@ pub fn in_range(state: State, range: Range, needs_tallies: pure fn(Label) -> Boo
 
   totals
 }
+
+pub fn ignore(_: SearchLog) {}
 
 spec fn Totals.are_those_of(self, state: State, has_tallies: pure fn(Label) -> Bool) -> Bool {
   (every key: Key {
