@@ -4,7 +4,7 @@ import ./fit { Trial }
 import ./join { Counts }
 import ./links { slots }
 import ./searches { Label, Position }
-import ./tallies { History, Tallies }
+import ./tallies { History, Source }
 
 // What was seen at one position. A listing is shared if it was also displayed at another.
 pub data Evidence { counts: Counts = Counts {}, shared_listings: Int = 0 }
@@ -23,12 +23,12 @@ pub type Advantages {
   pub readonly estimates: List<Estimate>,
 }
 
-pub fn on_device(table: Tallies, device: Label) -> Advantages {
+pub fn on_device(source: Source, device: Label) -> Advantages {
   claim every island: Set<Int> {
-    if tallies.is_island(island, table, device) { result.keep_to(island) }
+    if tallies.is_island(island, source, device) { result.keep_to(island) }
   }
 
-  estimate(tallies.histories(table, device))
+  estimate(tallies.histories(source, device))
 }
 
 // Whether no comparison is between one of these positions and one outside them. If there's only

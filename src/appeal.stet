@@ -12,7 +12,7 @@ import ./join { Counts }
 import ./scale { Scale }
 import ./searches { Id, Label, Position }
 import ./state { database }
-import ./tallies { Cell, History, Tallies }
+import ./tallies { Cell, History, Source }
 import ./totals
 
 pub fn add_routes(edit router: http.Router<Text>) { router.read("GET /appeal", show) }
@@ -55,20 +55,20 @@ fn show(_: Reader, request: Request, wanted: Wanted) -> Report {
   })
 }
 
-fn report(table: Tallies, wanted: Wanted) -> Report {
+fn report(source: Source, wanted: Wanted) -> Report {
   // An appeal is made from just that listing's showings on this device, at positions that shared
   // listings connect to the baseline.
-  spec allowed = Scale.on_device(table, wanted.device, wanted.baseline)
-  claim allowed.is_connected(table, wanted.device)
-  claim result.is_made_from(tallies.histories(table, wanted.device, wanted.ranker), allowed)
+  spec allowed = Scale.on_device(source, wanted.device, wanted.baseline)
+  claim allowed.is_connected(source, wanted.device)
+  claim result.is_made_from(tallies.histories(source, wanted.device, wanted.ranker), allowed)
   claim result.rests_on(wanted.min_shown)
   claim wanted.baseline is none or result.baseline_position == wanted.baseline
 
   // The advantages come from every ranker, since listings mostly move when the ranker changes.
-  var histories = tallies.histories(table, wanted.device)
+  var histories = tallies.histories(source, wanted.device)
   scale = Scale.of(advantage.estimate(histories), wanted.baseline)
   if wanted.ranker is not none {
-    histories = tallies.histories(table, wanted.device, wanted.ranker)
+    histories = tallies.histories(source, wanted.device, wanted.ranker)
   }
 
   ranked(histories, scale, wanted)

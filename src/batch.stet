@@ -1,14 +1,28 @@
-// Tallies many searches at once. A table is slow to fill in random order, so this sorts their
-// showings first, and then puts each row once. That's over twice as fast as `count_change`.
-import server/store
+// The tallies of many searches that are counted at once. The more rows a new table has, the longer
+// each takes to put, and every ranker version adds rows. So a batch just lists its showings, and
+// sorts them into the order that a table would have.
 import ./join { Counts, SearchLog }
-import ./searches { Id, Label }
-import ./tallies { Key, Measure, Tallies }
+import ./searches { Id, Label, Position, max_results }
+import ./tallies { Key, Measure, Part }
+
+// One device's showings.
+pub type Batch {
+  listings: Map<Id, ()> = Map(),
+  rankers: Map<Label, ()> = Map(),
+  showings: List<Showing> = [],
+}
+  claim every it in @showings { it.listing < @listings.size and it.ranker < @rankers.size }
 
 // A batch may hold millions of these, so each takes just twelve bytes.
-data Showing { place: Place, is_clicked: Bool, is_booked: Bool }
-data Place { source: u32, position: ShortPosition }
-type ShortPosition = u16 where 1 <= it <= searches.max_results
+data Showing {
+  listing: u32,  // This and the ranker are their numbers in the batch.
+  ranker: u32,
+  position: ShortPosition,
+  is_clicked: Bool,
+  is_booked: Bool,
+}
+
+type ShortPosition = u16 where 1 <= it <= max_results
 
 fn Showing.counts(self) -> Counts {
   Counts {
@@ -18,141 +32,125 @@ fn Showing.counts(self) -> Counts {
   }
 }
 
-pub type Batch {
-  sources: Map<(Label, Label), ()>,  // Each device and ranker. A place has its number in this.
-  by_listing: Map<Id, List<Showing>>,
-}
-  claim every _, showings in @by_listing {
-    every it in showings { it.place.source < @sources.size }
-  }
+pub fn Batch.size(self) -> Size { @showings.size }
 
-// What the searches that were added come to, for one tally.
-pub spec fn Batch.count(self, key: Key, measure: Measure) -> Int {
-  source = @sources.position((key.0, key.3)) else return 0
-  showings = @by_listing.get(key.1) else return 0
-  count_at(showings, source, key.2, measure)
+// Returns what one showing adds to its tally.
+pub fn Batch.part(self, device: Label, at: Size) -> Part {
+  require at < @size()
+
+  claim result == @parts(device)[at]
+
+  it = @showings[at]
+  key: Key = (device, @listings.key_at(it.listing), Int(it.position), @rankers.key_at(it.ranker))
+  MapEntry { key, value: it.counts() }
 }
 
-spec fn count_at(showings: [Showing], source: Int, position: Int, measure: Measure) -> Int {
-  showings.sum(it => {
-    if it.place.source == source and it.place.position == position {
-      measure.of(it.counts())
-    } else {
-      0
-    }
-  })
+pub spec fn Batch.parts(self, device: Label) -> [Part] {
+  claim result.size == @showings.size
+
+  @showings.map(it => it.part(device, @listings, @rankers))
 }
 
-pub fn Batch.new() -> Batch {
-  claim every key: Key {
-    every measure: Measure { result.count(key, measure) == 0 }
-  }
-
-  Batch { sources: Map(), by_listing: Map() }
+// A spec needs a value for every input, but a batch has no number that's out of range.
+spec fn Showing.part(self, device: Label, listings: Map<Id, ()>, rankers: Map<Label, ()>) -> Part {
+  listing: Id = if @listing < listings.size { listings.key_at(@listing) } else { "?" }
+  ranker: Label = if @ranker < rankers.size { rankers.key_at(@ranker) } else { "?" }
+  MapEntry { key: (device, listing, Int(@position), ranker), value: @counts() }
 }
 
-pub fn Batch.add(edit self, log: SearchLog) {
+fn Batch.add(edit self, log: SearchLog) {
   claim every key: Key {
     every measure: Measure {
-      @count(key, measure) == (old self).count(key, measure) + measure.of(tallies.part_in(key, log))
+      if log.search?.device == key.0 {
+        @count(key, measure)
+          == (old self).count(key, measure) + measure.of(tallies.part_in(key, log))
+      }
     }
   }
 
   search = log.search else return
-  source = u32(@sources.position_or_insert((search.device, search.ranker), ()))
+  ranker = u32(@rankers.position_or_insert(search.ranker, ()))
   for at, listing in search.results {
-    invariant every _, showings in @by_listing {
-      every it in showings { it.place.source < @sources.size }
-    }
-
+    invariant every it in @showings { it.listing < @listings.size and it.ranker < @rankers.size }
     invariant every key: Key {
       every measure: Measure {
         added = if key.2 <= at { measure.of(tallies.part_in(key, log)) } else { 0 }
-        @count(key, measure) == (old self).count(key, measure) + added
+        if key.0 == search.device {
+          @count(key, measure) == (old self).count(key, measure) + added
+        }
       }
     }
 
     counts = log.counts_for(listing)
     if counts.shown == 0 { continue }
-    @by_listing.get_or_insert(listing, []).push(Showing {
-      place: Place { source, position: u16(at + 1) },
+    @showings.push(Showing {
+      listing: u32(@listings.position_or_insert(listing, ())),
+      ranker,
+      position: u16(at + 1),
       is_clicked: counts.clicks > 0,
       is_booked: counts.bookings > 0,
     })
   }
 }
 
-pub fn Batch.tallies(self) -> Tallies {
-  claim every key: Key { @is_row(key, result.row(key)) }
-
-  var table: Tallies = store.Table()
-  listings = @by_listing.keys().sorted()
-  for at, listing in listings {
-    invariant every key: Key {
-      if listings[..at].has(key.1) { @is_row(key, table.row(key)) } else { table.row(key) is none }
-    }
-
-    @put_listing(edit table, listing)
-  }
-
-  table
-}
-
-fn Batch.put_listing(self, edit table: Tallies, listing: Id) {
-  require @by_listing.has(listing)
-
+// Puts the showings in the order of their tallies' keys.
+fn Batch.sort(edit self) {
   claim every key: Key {
-    if key.1 == listing and @count(key, :shown) > 0 {
-      @is_row(key, table.row(key))
-    } else {
-      table.row(key) == (old table).row(key)
-    }
+    every measure: Measure { @count(key, measure) == (old self).count(key, measure) }
   }
 
-  totals = by_place(@by_listing[listing])
-  for place, counts in totals {
-    invariant every key: Key {
-      if key.1 == listing and @place_of(key) is some(it) and totals.has(it) and not _rest.has(it) {
-        table.row(key) == totals.get(it)
-      } else {
-        table.row(key) == (old table).row(key)
-      }
-    }
-
-    (device, ranker) = @sources.key_at(place.source)
-    table.put((device, listing, Int(place.position), ranker), counts)
-  }
+  (listings, rankers) = (ranks(@listings.keys()), ranks(@rankers.keys()))
+  @showings.sort_by_int(it => {
+    (listings[it.listing] * max_results + Int(it.position)) * rankers.size + rankers[it.ranker]
+  })
 }
 
-spec fn Batch.place_of(self, key: Key) -> Place? {
-  source = try @sources.position((key.0, key.3))
-  Place { source: try u32.of(source), position: u16(key.2) }
-}
-
-pub spec fn Batch.is_row(self, key: Key, row: Counts?) -> Bool {
-  (row is not none) == (@count(key, :shown) > 0)
-    and every measure: Measure { measure.of(row else Counts {}) == @count(key, measure) }
-}
-
-fn by_place(showings: [Showing]) -> Map<Place, Counts> {
-  claim add_up_to(showings, result)
-
-  var found = Map<Place, Counts>()
-  for at, showing in showings {
-    invariant add_up_to(showings[..at], found)
-
-    edit total = found.get_or_insert(showing.place, Counts {})
-    total = total.plus(showing.counts())
+// Returns the place that each name would have if they were sorted.
+fn ranks(names: [Text]) -> List<Int> {
+  var found = List.filled(names.size, 0)
+  for rank, at in List.filled_by(names.size, at => at).sorted_by(at => names[at][..]) {
+    found[at] = rank
   }
 
   found
 }
 
-spec fn add_up_to(showings: [Showing], totals: Map<Place, Counts>) -> Bool {
-  every place: Place {
-    counts = totals.get(place) else Counts {}
-    counts.shown >= 0 and totals.has(place) == (counts.shown > 0) and every measure: Measure {
-      measure.of(counts) == count_at(showings, place.source, place.position, measure)
+// By device.
+pub type Batches = Map<Label, Batch>
+
+pub fn add(edit batches: Batches, log: SearchLog) {
+  claim every key: Key {
+    every measure: Measure {
+      count(batches, key, measure)
+        == count(old batches, key, measure) + measure.of(tallies.part_in(key, log))
     }
   }
+
+  search = log.search else return
+  batches.get_or_insert(search.device, Batch {}).add(log)
+}
+
+pub fn sort(edit batches: Batches) {
+  claim every key: Key {
+    every measure: Measure {
+      count(batches, key, measure) == count(old batches, key, measure)
+    }
+  }
+
+  for _, edit batch in batches { batch.sort() }
+}
+
+pub spec fn parts_on(batches: Batches, device: Label) -> [Part] {
+  batch = batches.get(device) else return []
+  batch.parts(device)
+}
+
+// What the searches that were added come to, for one tally.
+pub spec fn count(batches: Batches, key: Key, measure: Measure) -> Int {
+  batch = batches.get(key.0) else return 0
+  batch.count(key, measure)
+}
+
+spec fn Batch.count(self, key: Key, measure: Measure) -> Int {
+  @parts(key.0).sum(it => if it.key == key { measure.of(it.value) } else { 0 })
 }

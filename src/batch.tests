@@ -1,4 +1,6 @@
+import server/store
 import ./searches { Search }
+import ./tallies { Tallies }
 
 // With so few names, generated searches often share a tally.
 type Name = a | b | c
@@ -26,12 +28,25 @@ fn Visit.log(self) -> SearchLog {
   SearchLog { search, clicked: ids(@clicked), booked: ids([@booked]) }
 }
 
-test "a batch gives the same tallies as counting one search at a time" (visits: [Visit; 30]) {
-  var batch = Batch(), running: Tallies = store.Table()
+test "a batch has the tallies of counting one search at a time, in the same order" (
+  visits: [Visit; 30],
+) {
+  var batches = Batches(), running: Tallies = store.Table()
   for visit in visits {
-    batch.add(visit.log())
+    add(edit batches, visit.log())
     tallies.count_change(edit running, SearchLog {}, visit.log())
   }
 
-  expect batch.tallies().all().to_list() == running.all().to_list()
+  sort(edit batches)
+  var rows = List<(Key, Counts)>()
+  for device in batches.keys().sorted() {
+    for at in 0..batches[device].size() {
+      part = batches[device].part(device, at)
+      if rows.last()?.0 != part.key { rows.push((part.key, Counts {})) }
+      edit total = rows[rows.size - 1].1
+      total = total.plus(part.value)
+    }
+  }
+
+  expect rows == running.all().to_list()
 }

@@ -10,7 +10,7 @@ import ./figures { refuse_other_parameters, rounded }
 import ./join { Counts }
 import ./searches { Label, Position, max_results }
 import ./state { database }
-import ./tallies { Tallies }
+import ./tallies { Source }
 import ./totals
 
 pub fn add_routes(edit router: http.Router<Text>) { router.read("GET /positions", show) }
@@ -41,10 +41,10 @@ fn show(_: Reader, request: Request, wanted: Wanted) -> Report {
   })
 }
 
-fn report(table: Tallies, device: Label, baseline: Position?) -> Report {
+fn report(source: Source, device: Label, baseline: Position?) -> Report {
   // A position is never compared with one that this device's listings don't connect it to.
   claim every island: Set<Int> {
-    if tallies.is_island(island, table, device) {
+    if tallies.is_island(island, source, device) {
       every it in result.positions {
         if it.compared_with is some(other) {
           island.has(it.position) == island.has(other)
@@ -66,13 +66,13 @@ fn report(table: Tallies, device: Label, baseline: Position?) -> Report {
   }
 
   // The counts don't depend on the baseline.
-  spec seen = advantage.on_device(table, device).evidence
+  spec seen = advantage.on_device(source, device).evidence
   claim every it in result.positions {
     seen.get(it.position)?.counts
       == Counts { shown: it.shown, clicks: it.clicks, bookings: it.bookings }
   }
 
-  var advantages = advantage.on_device(table, device)
+  var advantages = advantage.on_device(source, device)
   if baseline is some(chosen) { advantages = advantages.against(chosen) }
 
   var positions = List<Row>()

@@ -10,6 +10,7 @@ import json { Json }
 import time { Date }
 import server/http { Request }
 import server/verbs { Verbs }
+import ./batch { Batches }
 import ./callers { Reader }
 import ./days { Range }
 import ./figures { refuse_other_parameters, ratio }
@@ -18,7 +19,7 @@ import ./outcomes { Outcomes }
 import ./scale { Scale }
 import ./searches { Label, Position }
 import ./state { database }
-import ./tallies { Key, Tallies }
+import ./tallies { Key, Part, Source, Tallies }
 import ./totals { Totals }
 
 pub fn add_routes(edit router: http.Router<Text>) { router.read("GET /quality", show) }
@@ -160,16 +161,42 @@ fn Sums.standing(self, traffic: Traffic, scale: Scale) -> F64? {
 
 fn click_rate(counts: Counts) -> F64 { F64(counts.clicks) / F64(counts.shown) }
 
-pub fn sums_by_ranker(table: Tallies, device: Label, scale: Scale) -> Map<Text, Sums> {
-  claim every ranker: Label {
-    (result.get(ranker) else Sums {}).on_scale.clicks
-      == clicks_used(table.contents(), device, ranker, scale)
+pub fn sums_by_ranker(source: Source, device: Label, scale: Scale) -> Map<Text, Sums> {
+  claim are_sums_of(result, source, device, scale)
+
+  match source {
+    :running(table) => sums_in_table(table, device, scale)
+    :counted(batches) => sums_in_batch(batches, device, scale)
+  }
+}
+
+fn sums_in_batch(batches: Batches, device: Label, scale: Scale) -> Map<Text, Sums> {
+  claim are_sums_of(result, :counted(batches), device, scale)
+
+  var found = Map<Text, Sums>()
+  own = batches.get(device) else return found
+  for at in 0..own.size() {
+    invariant every name: Label {
+      (found.get(name) else Sums {}).on_scale.clicks
+        == clicks_used(own.parts(device)[..at], device, name, scale)
+    }
+
+    invariant every name: Label {
+      has_tally_to_use(:counted(batches), device, name, scale)
+        or (found.get(name) else Sums {}).is_unadjusted()
+    }
+
+    part = own.part(device, at)
+    prove batch.count(batches, part.key, :shown) > 0
+    (_, _, position, ranker) = part.key
+    found.get_or_insert(ranker, Sums {}).add(position, part.value, scale)
   }
 
-  claim every ranker: Label {
-    has_tally_to_use(table, device, ranker, scale)
-      or (result.get(ranker) else Sums {}).is_unadjusted()
-  }
+  found
+}
+
+fn sums_in_table(table: Tallies, device: Label, scale: Scale) -> Map<Text, Sums> {
+  claim are_sums_of(result, :running(table), device, scale)
 
   var found = Map<Text, Sums>()
   spec var unread = table.contents()
@@ -183,12 +210,14 @@ pub fn sums_by_ranker(table: Tallies, device: Label, scale: Scale) -> Map<Text, 
     }
 
     invariant every name: Label {
-      (found.get(name) else Sums {}).on_scale.clicks + clicks_used(unread, device, name, scale)
-        == clicks_used(table.contents(), device, name, scale)
+      (found.get(name) else Sums {}).on_scale.clicks
+          + clicks_used(unread.entry_list(), device, name, scale)
+        == clicks_used(table.contents().entry_list(), device, name, scale)
     }
 
     invariant every name: Label {
-      has_tally_to_use(table, device, name, scale) or (found.get(name) else Sums {}).is_unadjusted()
+      has_tally_to_use(:running(table), device, name, scale)
+        or (found.get(name) else Sums {}).is_unadjusted()
     }
 
     (_, _, position, ranker) = tally.key()
@@ -231,15 +260,25 @@ pub fn row(
   }
 }
 
-spec fn Row.is_made_from(self, table: Tallies) -> Bool {
-  any scale: Scale { scale.is_connected(table, @device) and @is_on(scale, table) }
+spec fn Row.is_made_from(self, source: Source) -> Bool {
+  any scale: Scale {
+    scale.is_connected(source, @device) and @is_on(scale, source)
+  }
 }
 
-spec fn Row.is_on(self, scale: Scale, table: Tallies) -> Bool {
+spec fn Row.is_on(self, scale: Scale, source: Source) -> Bool {
   has_figure = @adjusted_dcg is not none or @adjusted_mean_position is not none
   @baseline_position == scale.baseline
-    and @adjusted_clicks == clicks_used(table.contents(), @device, @ranker, scale)
-    and (not has_figure or has_tally_to_use(table, @device, @ranker, scale))
+    and @adjusted_clicks == clicks_used(source.parts(@device), @device, @ranker, scale)
+    and (not has_figure or has_tally_to_use(source, @device, @ranker, scale))
+}
+
+spec fn are_sums_of(sums: Map<Text, Sums>, source: Source, device: Label, scale: Scale) -> Bool {
+  every ranker: Label {
+    own = sums.get(ranker) else Sums {}
+    own.on_scale.clicks == clicks_used(source.parts(device), device, ranker, scale)
+      and (has_tally_to_use(source, device, ranker, scale) or own.is_unadjusted())
+  }
 }
 
 spec fn Sums.is_unadjusted(self) -> Bool { @on_scale.shown == 0 and @on_scale.clicks == 0 }
@@ -248,15 +287,12 @@ spec fn is_used(key: Key, device: Label, ranker: Label, scale: Scale) -> Bool {
   key.0 == device and key.3 == ranker and scale.has(key.2)
 }
 
-spec fn has_tally_to_use(table: Tallies, device: Label, ranker: Label, scale: Scale) -> Bool {
-  any key: Key {
-    table.row(key) is not none and is_used(key, device, ranker, scale)
-  }
+spec fn has_tally_to_use(source: Source, device: Label, ranker: Label, scale: Scale) -> Bool {
+  any key: Key { source.has(key) and is_used(key, device, ranker, scale) }
 }
 
-spec fn clicks_used(rows: SpecMap<Key, Counts>, device: Label, ranker: Label, scale: Scale) -> Int {
-  rows.entry_list()
-    .sum(it => if is_used(it.key, device, ranker, scale) { it.value.clicks } else { 0 })
+spec fn clicks_used(parts: [Part], device: Label, ranker: Label, scale: Scale) -> Int {
+  parts.sum(it => if is_used(it.key, device, ranker, scale) { it.value.clicks } else { 0 })
 }
 
 proof fn take_one_tally(
@@ -270,7 +306,7 @@ proof fn take_one_tally(
 
   claim every ranker: Label {
     taken = if is_used(key, device, ranker, scale) { counts.clicks } else { 0 }
-    clicks_used(rows, device, ranker, scale)
-      == clicks_used(rows.without(key), device, ranker, scale) + taken
+    clicks_used(rows.entry_list(), device, ranker, scale)
+      == clicks_used(rows.without(key).entry_list(), device, ranker, scale) + taken
   }
 }

@@ -75,7 +75,7 @@ pub proof fn islands_carry_over(state: State, positions: Set<Int>, device: Label
     }
   }
 
-  claim tallies.is_island(positions, state.tallies, device)
+  claim tallies.is_island(positions, :running(state.tallies), device)
 }
 
 pub spec fn are_alike(a: Logs, b: Logs) -> Bool {

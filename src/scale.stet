@@ -3,7 +3,7 @@
 import ./advantage { Advantages }
 import ./links { slots }
 import ./searches { Label, Position }
-import ./tallies { Tallies }
+import ./tallies { Source }
 
 pub type Scale {
   // The reader's choice, or else the group's top position, if any two positions can be compared.
@@ -15,9 +15,9 @@ pub type Scale {
 pub spec fn Scale.has(self, position: Int) -> Bool { @advantages.get(position) is some(some(_)) }
 
 // Whether this device's shared listings connect each position on the scale to the baseline.
-pub spec fn Scale.is_connected(self, table: Tallies, device: Label) -> Bool {
+pub spec fn Scale.is_connected(self, source: Source, device: Label) -> Bool {
   every island: Set<Int> {
-    if tallies.is_island(island, table, device) {
+    if tallies.is_island(island, source, device) {
       every position: Int {
         if @has(position) {
           @baseline is some(top) and island.has(position) == island.has(top)
@@ -27,11 +27,11 @@ pub spec fn Scale.is_connected(self, table: Tallies, device: Label) -> Bool {
   }
 }
 
-pub fn Scale.on_device(table: Tallies, device: Label, chosen: Position? = none) -> Scale {
-  claim result.is_connected(table, device)
+pub fn Scale.on_device(source: Source, device: Label, chosen: Position? = none) -> Scale {
+  claim result.is_connected(source, device)
   claim chosen is none or result.baseline == chosen
 
-  Scale.of(advantage.on_device(table, device), chosen)
+  Scale.of(advantage.on_device(source, device), chosen)
 }
 
 pub fn Scale.of(take estimated: Advantages, chosen: Position? = none) -> Scale {

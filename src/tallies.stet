@@ -1,5 +1,6 @@
 // Running totals for each listing at each position, so that a report needn't read every search.
 import server/store
+import ./batch { Batches }
 import ./join { Counts, SearchLog }
 import ./searches { Id, Label, Position }
 
@@ -57,13 +58,43 @@ pub spec fn has_moved(
     and last.bookings == first.bookings - removed.bookings + added.bookings
 }
 
+// The tallies that a report reads: the running ones, or those that were counted for its range.
+pub type Source = running(Tallies) | counted(Batches)
+
+// A tally, or a part of one.
+pub type Part = MapEntry<Key, Counts>
+
+// These add up to the device's tallies, and may include other devices'.
+pub spec fn Source.parts(self, device: Label) -> [Part] {
+  match self {
+    :running(tallies) => tallies.contents().entry_list()
+    :counted(batches) => batch.parts_on(batches, device)
+  }
+}
+
+pub spec fn Source.has(self, key: Key) -> Bool {
+  match self {
+    :running(tallies) => tallies.row(key) is not none
+    :counted(batches) => batch.count(batches, key, :shown) > 0
+  }
+}
+
+// Whether this has just the tally that a table's row does.
+pub spec fn Source.is_row(self, key: Key, row: Counts?) -> Bool {
+  match self {
+    :running(tallies) => tallies.row(key) == row
+    :counted(batches) => @has(key) == (row is not none) and every measure: Measure {
+      measure.of(row else Counts {}) == batch.count(batches, key, measure)
+    }
+  }
+}
+
 // Whether no listing has a tally on this device both at one of these positions and at one outside
 // them. Two positions have no shared listings to connect them if some island has just one of them.
-pub spec fn is_island(positions: Set<Int>, tallies: Tallies, device: Label) -> Bool {
+pub spec fn is_island(positions: Set<Int>, source: Source, device: Label) -> Bool {
   every a: Key {
     every b: Key {
-      are_shown = tallies.row(a) is not none and tallies.row(b) is not none
-      if are_shown and a.0 == device and b.0 == device and a.1 == b.1 {
+      if source.has(a) and source.has(b) and a.0 == device and b.0 == device and a.1 == b.1 {
         positions.has(a.2) == positions.has(b.2)
       }
     }
@@ -76,13 +107,52 @@ pub data Cell { position: Position, counts: Counts }
 pub data History { listing: Id, cells: List<Cell> }
 
 // Returns a history for each listing that was displayed on a device, under one ranker or any.
-pub fn histories(tallies: Tallies, device: Label, only_ranker: Label? = none) -> List<History> {
+pub fn histories(source: Source, device: Label, only_ranker: Label? = none) -> List<History> {
   // A history has just the positions of its own listing's tallies, on this device.
-  claim come_from(result, tallies, device, only_ranker)
+  claim come_from(result, source, device, only_ranker)
 
   // Each of the chosen tallies is added once, to its own listing and position.
   claim every figure: Figure {
-    in_histories(figure, result) == in_tallies(figure, tallies.contents(), device, only_ranker)
+    in_histories(figure, result) == in_parts(figure, source.parts(device), device, only_ranker)
+  }
+
+  match source {
+    :running(tallies) => histories_in_table(tallies, device, only_ranker)
+    :counted(batches) => histories_in_batch(batches, device, only_ranker)
+  }
+}
+
+fn histories_in_batch(batches: Batches, device: Label, only_ranker: Label?) -> List<History> {
+  claim come_from(result, :counted(batches), device, only_ranker)
+  claim every figure: Figure {
+    in_histories(figure, result)
+      == in_parts(figure, batch.parts_on(batches, device), device, only_ranker)
+  }
+
+  var found = List<History>()
+  own = batches.get(device) else return found
+  for at in 0..own.size() {
+    invariant come_from(found, :counted(batches), device, only_ranker)
+    invariant every figure: Figure {
+      in_histories(figure, found) == in_parts(figure, own.parts(device)[..at], device, only_ranker)
+    }
+
+    part = own.part(device, at)
+    (_, listing, position, ranker) = part.key
+    if only_ranker is some(wanted) and ranker != wanted { continue }
+    prove batch.count(batches, part.key, :shown) > 0
+    prove has_tally(:counted(batches), device, listing, position, only_ranker)
+    add_cell(edit found, listing, position, part.value)
+  }
+
+  found
+}
+
+fn histories_in_table(tallies: Tallies, device: Label, only_ranker: Label?) -> List<History> {
+  claim come_from(result, :running(tallies), device, only_ranker)
+  claim every figure: Figure {
+    in_histories(figure, result)
+      == in_parts(figure, tallies.contents().entry_list(), device, only_ranker)
   }
 
   var found = List<History>()
@@ -97,11 +167,11 @@ pub fn histories(tallies: Tallies, device: Label, only_ranker: Label? = none) ->
     }
 
     invariant every figure: Figure {
-      in_histories(figure, found) + in_tallies(figure, unread, device, only_ranker)
-        == in_tallies(figure, tallies.contents(), device, only_ranker)
+      in_histories(figure, found) + in_parts(figure, unread.entry_list(), device, only_ranker)
+        == in_parts(figure, tallies.contents().entry_list(), device, only_ranker)
     }
 
-    invariant come_from(found, tallies, device, only_ranker)
+    invariant come_from(found, :running(tallies), device, only_ranker)
 
     prove unread.get(row.key()) == row.value() and row.key().0 == device
     proof take_one_tally(unread, row.key(), row.value(), device, only_ranker)
@@ -109,7 +179,7 @@ pub fn histories(tallies: Tallies, device: Label, only_ranker: Label? = none) ->
 
     (_, listing, position, ranker) = row.key()
     if only_ranker is some(wanted) and ranker != wanted { continue }
-    prove has_tally(tallies, device, listing, position, only_ranker)
+    prove has_tally(:running(tallies), device, listing, position, only_ranker)
     add_cell(edit found, listing, position, row.value())
   }
 
@@ -150,15 +220,10 @@ fn History.add(edit self, position: Position, counts: Counts) {
   cell.counts = cell.counts.plus(counts)
 }
 
-pub spec fn come_from(
-  all: [History],
-  tallies: Tallies,
-  device: Label,
-  only_ranker: Label?,
-) -> Bool {
+pub spec fn come_from(all: [History], source: Source, device: Label, only_ranker: Label?) -> Bool {
   every history in all {
     every cell in history.cells {
-      has_tally(tallies, device, history.listing, cell.position, only_ranker)
+      has_tally(source, device, history.listing, cell.position, only_ranker)
     }
   }
 }
@@ -168,14 +233,14 @@ pub spec fn is_chosen(key: Key, device: Label, only_ranker: Label?) -> Bool {
 }
 
 pub spec fn has_tally(
-  tallies: Tallies,
+  source: Source,
   device: Label,
   listing: Id,
   position: Position,
   only_ranker: Label?,
 ) -> Bool {
   any key: Key {
-    tallies.row(key) is not none
+    source.has(key)
       and is_chosen(key, device, only_ranker)
       and key.1 == listing
       and key.2 == position
@@ -198,15 +263,10 @@ pub spec fn Measure.of(self, counts: Counts) -> Int {
   }
 }
 
-spec fn in_tallies(
-  figure: Figure,
-  rows: SpecMap<Key, Counts>,
-  device: Label,
-  only_ranker: Label?,
-) -> Int {
-  rows.entry_list().sum(row => {
-    if is_chosen(row.key, device, only_ranker) {
-      figure.part_of(row.key.1, row.key.2, row.value)
+spec fn in_parts(figure: Figure, parts: [Part], device: Label, only_ranker: Label?) -> Int {
+  parts.sum(it => {
+    if is_chosen(it.key, device, only_ranker) {
+      figure.part_of(it.key.1, it.key.2, it.value)
     } else {
       0
     }
@@ -237,7 +297,7 @@ proof fn take_one_tally(
       0
     }
 
-    in_tallies(figure, rows, device, only_ranker)
-      == in_tallies(figure, rows.without(key), device, only_ranker) + taken
+    in_parts(figure, rows.entry_list(), device, only_ranker)
+      == in_parts(figure, rows.without(key).entry_list(), device, only_ranker) + taken
   }
 }

@@ -17,7 +17,7 @@ test "a listing has one history, with each position once, from the top down" (
 
   for number, device in names {
     own = entries.filter(it => it.device == number)
-    found = histories(table, device)
+    found = histories(:running(copy table), device)
     expect found.map(it => "{it.listing}")
       == Set.of(own.map(it => "{names[it.listing]}")).keys().sorted()
     for history in found {

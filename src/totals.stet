@@ -3,18 +3,18 @@
 part lemmas/totals
 
 import server/store
-import ./batch { Batch }
+import ./batch { Batches }
 import ./days { Range }
 import ./join { SearchLog }
 import ./outcomes { Group, Outcomes }
 import ./recount
 import ./searches { Id, Label }
 import ./state { State }
-import ./tallies { Key, Tallies }
+import ./tallies { Key, Source }
 
-pub data Totals { tallies: Tallies, by_ranker: outcomes.ByRanker, by_query: outcomes.ByQuery }
+pub data Totals { tallies: Source, by_ranker: outcomes.ByRanker, by_query: outcomes.ByQuery }
 
-// Most of the time goes on the tallies, so a device's may be left out unless `needs_tallies`.
+// The tallies take most of the memory, so a device's may be left out unless `needs_tallies`.
 // `on_read` is given each of a range's searches, so that a report needn't read them again. With
 // neither end, none are read.
 pub fn in_range(
@@ -35,29 +35,30 @@ pub fn in_range(
   if range.is_everything() {
     proof everything_is_one_part(state, range)
     return Totals {
-      tallies: copy state.tallies,
+      tallies: :running(copy state.tallies),
       by_ranker: copy state.by_ranker,
       by_query: copy state.by_query,
     }
   }
 
   var by_ranker: outcomes.ByRanker = store.Table(), by_query: outcomes.ByQuery = store.Table()
-  var batch = Batch()
+  var batches = Batches()
   spec var counted = SpecMap<Id, SearchLog>()
   ids = state.ids_in(range)
   for at, id in ids {
     invariant if recount.lists_each_day(state) { are_logs_of(counted, ids[..at], state) }
     invariant if recount.lists_each_day(state) { outcomes_add_up(by_ranker, by_query, counted) }
-    invariant if recount.lists_each_day(state) { batch_adds_up(batch, counted, needs_tallies) }
+    invariant if recount.lists_each_day(state) { batch_adds_up(batches, counted, needs_tallies) }
 
     log = state.logs.get(id) else panic("a search that's listed under a day is saved")
     outcomes.count_change(edit by_ranker, edit by_query, SearchLog {}, log)
-    if log.search is some(search) and needs_tallies(search.device) { batch.add(log) }
+    if log.search is some(search) and needs_tallies(search.device) { batch.add(edit batches, log) }
     on_read(log)
     spec counted = counted.with_entry(id, log)
   }
 
-  totals = Totals { tallies: batch.tallies(), by_ranker, by_query }
+  batch.sort(edit batches)
+  totals = Totals { tallies: :counted(batches), by_ranker, by_query }
   prove every other: State {
     if recount.agrees_with(state)
         and recount.agrees_with(other)
@@ -65,7 +66,7 @@ pub fn in_range(
       totals.are_those_of(other, needs_tallies)
     }
   } by {
-    counted_just_the_part(totals, batch, counted, other, needs_tallies)
+    counted_just_the_part(totals, counted, other, needs_tallies)
   }
 
   totals
@@ -75,7 +76,7 @@ pub fn ignore(_: SearchLog) {}
 
 spec fn Totals.are_those_of(self, state: State, has_tallies: pure fn(Label) -> Bool) -> Bool {
   (every key: Key {
-    not has_tallies(key.0) or @tallies.row(key) == state.tallies.row(key)
+    not has_tallies(key.0) or @tallies.is_row(key, state.tallies.row(key))
   })
     and (every key: (Label, Label) { @by_ranker.row(key) == state.by_ranker.row(key) })
     and (every query: Text { @by_query.row(query) == state.by_query.row(query) })

@@ -45,13 +45,18 @@ spec fn is_sum(row: Outcomes?, counted: Counted, group: Group) -> Bool {
     and ended.dead_ends == recount.sum_of(counted, log => outcomes.part_in(group, log).dead_ends)
 }
 
-spec fn batch_adds_up(batch: Batch, counted: Counted, has_tallies: pure fn(Label) -> Bool) -> Bool {
+spec fn batch_adds_up(
+  batches: Batches,
+  counted: Counted,
+  has_tallies: pure fn(Label) -> Bool,
+) -> Bool {
   every key: Key {
     if has_tallies(key.0) {
-      batch.count(key, :shown) == recount.sum_of(counted, log => tallies.part_in(key, log).shown)
-        and batch.count(key, :clicks)
+      batch.count(batches, key, :shown)
+          == recount.sum_of(counted, log => tallies.part_in(key, log).shown)
+        and batch.count(batches, key, :clicks)
           == recount.sum_of(counted, log => tallies.part_in(key, log).clicks)
-        and batch.count(key, :bookings)
+        and batch.count(batches, key, :bookings)
           == recount.sum_of(counted, log => tallies.part_in(key, log).bookings)
     }
   }
@@ -65,20 +70,18 @@ spec fn are_alike(counted: Counted, logs: recount.Logs) -> Bool {
 
 proof fn counted_just_the_part(
   totals: Totals,
-  batch: Batch,
   counted: Counted,
   part: State,
   has_tallies: pure fn(Label) -> Bool,
 ) {
   require recount.agrees_with(part), are_alike(counted, part.logs)
   require outcomes_add_up(totals.by_ranker, totals.by_query, counted)
-  require batch_adds_up(batch, counted, has_tallies)
-  require every key: Key { batch.is_row(key, totals.tallies.row(key)) }
+  require totals.tallies is :counted(batches) and batch_adds_up(batches, counted, has_tallies)
 
   claim totals.are_those_of(part, has_tallies)
 
   prove every key: Key {
-    if has_tallies(key.0) { totals.tallies.row(key) == part.tallies.row(key) }
+    if has_tallies(key.0) { totals.tallies.is_row(key, part.tallies.row(key)) }
   } by {
     prove every id: Id {
       tallies.part_in(key, part.logs.row(id) else SearchLog {})
