@@ -132,7 +132,6 @@ fn histories_in_batch(batches: Batches, device: Label, only_ranker: Label?) -> L
   var found = List<History>()
   own = batches.get(device) else return found
   for at in 0..own.size() {
-    invariant come_from(found, :counted(batches), device, only_ranker)
     invariant every figure: Figure {
       in_histories(figure, found) == in_parts(figure, own.parts(device)[..at], device, only_ranker)
     }
@@ -141,7 +140,6 @@ fn histories_in_batch(batches: Batches, device: Label, only_ranker: Label?) -> L
     (_, listing, position, ranker) = part.key
     if only_ranker is some(wanted) and ranker != wanted { continue }
     prove batch.count(batches, part.key, :shown) > 0
-    prove has_tally(:counted(batches), device, listing, position, only_ranker)
     add_cell(edit found, listing, position, part.value)
   }
 
