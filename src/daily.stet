@@ -12,7 +12,7 @@ import ./join { Counts, SearchLog }
 import ./outcomes { Outcomes }
 import ./quality { Sums }
 import ./scale { Scale }
-import ./searches { Label, Position }
+import ./searches { Id, Label, Position }
 import ./state { State, database }
 import ./totals
 
@@ -43,8 +43,8 @@ fn report(state: State, range: Range, wanted: Wanted) -> Report {
   var groups = Groups()
   counted = totals.in_range(state, range, it => it == device, log => add(edit groups, log, device))
   if range.is_everything() {
-    for id in state.ids_in(range) {
-      add(edit groups, state.logs.get(id) else panic("the id came from this table"), device)
+    for id in ids_of_all_searches(state) {
+      add(edit groups, state.logs.get(id) else panic("a search that's listed is saved"), device)
     }
   }
 
@@ -65,6 +65,16 @@ fn report(state: State, range: Range, wanted: Wanted) -> Report {
   })
 
   Report { total: chosen.size, days: rows }
+}
+
+// The store is slow to walk searches that have long lists, so that's only done to find undated
+// ones.
+fn ids_of_all_searches(state: State) -> List<Id> {
+  searches = state.by_ranker.all().values().sum(it => it.searches)
+  if state.by_day.size() < searches { return state.ids_in(Range {}) }
+
+  // In the order of their ids, they lie together on the disk.
+  state.by_day.all().keys().map(key => key.1).sorted()
 }
 
 // One ranker's searches on one day, or its undated ones.
