@@ -1,7 +1,7 @@
 #!/usr/bin/env python3
 """Checks how the reports' times grow, on traffic of a drawn shape. More ranker versions should make
-little difference, and longer lists of results should cost no more than in proportion. It compares
-one server with another, so the machine's speed doesn't matter. It takes a few minutes.
+little difference to a range, and longer lists of results should cost no more than in proportion. It
+compares one server with another, so the machine's speed doesn't matter. It takes a few minutes.
 
     stet build && slow/growth.py tmp/main [SEED]
 """
@@ -9,30 +9,33 @@ import dataclasses
 import random
 import sys
 
-from size import ALL_DAYS, REPORTS, Traffic, seconds_for, server_with
+from size import ALL_DAYS, PORT, REPORTS, Traffic, seconds_for, server_with
 
-PATHS = [report + ALL_DAYS for report in REPORTS if "baseline" not in report]
-PATHS += ["/daily?device=mobile", f"/positions?device=tv&{ALL_DAYS}"]
-
-
-def times_on(traffic):
-    print(traffic)
-    with server_with(traffic):
-        return {path: min(seconds_for(path) for _ in range(3)) for path in PATHS}
+RANGES = [report + ALL_DAYS for report in REPORTS if "baseline" not in report]
+RANGES += [f"/positions?device=tv&{ALL_DAYS}"]
 
 
-def too_slow(small, large, allowed):
+def too_slow(paths, small, large, allowed):
     """Returns the reports that take over `allowed` times as long on the larger traffic."""
-    before, after = times_on(small), times_on(large)
-    for path in PATHS:
-        print(f"{path}: {before[path]:.2f} s, then {after[path]:.2f} s; {allowed:.1f} times allowed")
-    return [path for path in PATHS if after[path] > allowed * before[path]]
+    print(small, large, sep="\n")
+    failed = []
+    with server_with(small, PORT), server_with(large, PORT + 1):
+        for path in paths:
+            # The servers take turns, since a shared machine's speed drifts.
+            turns = [(seconds_for(path, PORT), seconds_for(path, PORT + 1)) for _ in range(5)]
+            before, after = map(min, zip(*turns))
+            print(f"{path}: {before:.2f} s, then {after:.2f} s; {allowed:.1f} times allowed")
+            if after > allowed * before:
+                failed.append(path)
+    return failed
 
 
 def with_more_versions(rng):
+    """A report with no range is left out, as it reads the running tallies, which versions add to."""
     results = rng.randint(20, 30)
     few = Traffic(100_000, results, range(results), listings=rng.randint(1000, 10_000))
-    return too_slow(few, dataclasses.replace(few, days_per_version=rng.randint(1, 7)), allowed=1.6)
+    many = dataclasses.replace(few, days_per_version=rng.randint(1, 7))
+    return too_slow(RANGES, few, many, allowed=1.6)
 
 
 def with_longer_lists(rng):
@@ -43,7 +46,7 @@ def with_longer_lists(rng):
     short.id_format = f"hotel-{{:0{rng.randint(4, 20)}}}"
     first += 500 - results
     long = dataclasses.replace(short, results=500, displayed=range(first, first + displayed))
-    return too_slow(short, long, allowed=500 / results)
+    return too_slow(RANGES + ["/daily?device=mobile"], short, long, allowed=500 / results)
 
 
 if __name__ == "__main__":

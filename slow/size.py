@@ -72,11 +72,11 @@ class Traffic:
                     yield request("/clicks", dict(search=search["id"], listing=results[at]))
 
 
-def post_all(posts):
+def post_all(posts, port=PORT):
     """Keeps one post waiting on each of 64 connections."""
     unsent, waiting = iter(posts), selectors.DefaultSelector()
     for post in itertools.islice(unsent, 64):
-        connection = socket.create_connection(("127.0.0.1", PORT))
+        connection = socket.create_connection(("127.0.0.1", port))
         connection.sendall(post)
         waiting.register(connection, selectors.EVENT_READ, bytearray())
     while waiting.get_map():
@@ -95,19 +95,19 @@ def post_all(posts):
                 connection.close()
 
 
-def get(path):
+def get(path, port=PORT):
     headers = {"authorization": f"Bearer {READER}"}
-    call = urllib.request.Request(f"http://127.0.0.1:{PORT}{path}", headers=headers)
+    call = urllib.request.Request(f"http://127.0.0.1:{port}{path}", headers=headers)
     return urllib.request.urlopen(call, timeout=120).read()
 
 
-def start(data):
+def start(data, port):
     env = dict(os.environ, SITE_TOKENS=f"web:{SITE}", READER_TOKENS=f"ann:{READER}")
-    env.update(PORT=str(PORT), DATA=data)
+    env.update(PORT=str(port), DATA=data)
     server = subprocess.Popen([sys.argv[1]], env=env, stderr=subprocess.DEVNULL)
     for _ in range(600):
         try:
-            get("/healthz")
+            get("/healthz", port)
             return server
         except OSError:
             time.sleep(0.1)
@@ -122,13 +122,13 @@ def peak_memory(server):
 
 
 @contextlib.contextmanager
-def server_with(traffic):
+def server_with(traffic, port=PORT):
     with tempfile.TemporaryDirectory() as folder:
-        server = start(f"{folder}/data")
+        server = start(f"{folder}/data", port)
         try:
             posts = list(traffic.posts())
             began = time.monotonic()
-            post_all(posts)
+            post_all(posts, port)
             rate = len(posts) / (time.monotonic() - began)
             print(f"{rate:.0f} posts a second, {peak_memory(server)}", flush=True)
             yield server
@@ -137,9 +137,9 @@ def server_with(traffic):
             server.wait()
 
 
-def seconds_for(path):
+def seconds_for(path, port=PORT):
     began = time.monotonic()
-    get(path)
+    get(path, port)
     return time.monotonic() - began
 
 
