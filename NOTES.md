@@ -1,5 +1,9 @@
 # Notes
 
+## Open questions
+- A `next` from a `/dead-ends` report with a range gives the first page if it's sent with no range,
+  and so does the reverse. It's in the form of a `next`, so it isn't refused. Should it get 400?
+
 ## Rules that must always hold
 1. A click or a booking counts only for a listing that was shown in that search.
 2. It counts at most once, however often it's sent.
@@ -20,8 +24,8 @@
 
 ## Other rules that a user would notice
 - Ids, devices and rankers are compared byte for byte, so `Mobile` and `mobile` are two devices.
-- Queries that differ only in case or spacing are one query, which is kept in lower case. Any
-  Unicode space counts as a space, and the Turkish İ and ı count as i.
+- Queries that differ only in case or spacing are one query, which is kept case-folded, so Gießen is
+  shown as giessen. Any Unicode space counts as a space, and the Turkish İ and ı count as i.
 - All of the site's tokens share one set of search ids.
 - A result's position is its place in `results`, even if some above it weren't displayed.
 - Advantages are fitted for each device, from all of its rankers together. A `ranker` filter narrows
@@ -56,5 +60,5 @@
   400. A leap second belongs to the day that it ends.
 - A range's ends may be dates outside 2000 to 2099.
 - A parameter that a report doesn't take gets 400 even if it's empty.
-- A `next` doesn't carry its range, so send the range again with it. One from a report with a range
-  gives the first page if it's sent with none, and so does the reverse.
+- A `next` doesn't carry its range, so send the range again with it. One that has been cut
+  short or added to gets 400.

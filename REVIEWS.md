@@ -1,4 +1,6 @@
 # Reviews
+Bugs 1 to 4 below have been fixed. The owner has settled the questions: each stands as the program
+answers it.
 
 ## 2027-01-08, at 4473de2
 I ran the built server, and found three bugs, the last of them cosmetic.
