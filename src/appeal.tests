@@ -1,7 +1,7 @@
 import server/scenarios
 import ./samples { history }
 import ./scenes {
-  book, column, post_swap_experiment, post_three_positions, post_traffic, reader, with_server,
+  book_gem, column, post_swap_experiment, post_three_positions, post_traffic, reader, with_server,
 }
 
 fn report_on(histories: [History], baseline: Position? = none) -> Report {
@@ -35,7 +35,7 @@ test "the better listing has more appeal, even under a ranker that hides it" wit
   with_server(() => {
     post_swap_experiment()
     post_traffic("v1", 1, [("elsewhere", 1)], device: "desktop")
-    _ = book("mobile-v1-0", "gem")
+    book_gem()
 
     expect appeal_of("").int_at("total") == 3
     expect appeal_of("").json_at("listings.0")

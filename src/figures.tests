@@ -1,17 +1,6 @@
 import json
 import server/scenarios
-import ./scenes { click, reader, search_body, site, with_server }
-
-// Displays a listing twice at this position, and nothing else.
-fn show_twice(listing: Str, position: Size, clicks: Int) {
-  results = List.filled_by(position - 1, at => "unseen-{at}") + [listing]
-  for n in 0..2 {
-    id = "{listing}-{position}-{n}"
-    body = search_body(id, results).put("displayed", results.last_items(1))
-    expect site().post("/searches", body.finish()).status() == 201
-    if n < clicks { expect click(id, listing).status() == 201 }
-  }
-}
+import ./scenes { post_traffic, reader, with_server }
 
 fn advantage_at(position: Int, baseline: Str = "") -> F64 {
   report = json.parse(reader().get("/positions?device=mobile&baseline={baseline}").body)
@@ -26,9 +15,10 @@ fn significant_digits(written: Str) -> Int {
 test "very large and very small figures have six digits" with scenarios {
   with_server(() => {
     // Each position has half the advantage of the one above.
+    unseen = List.filled_by<(Text, Int?)>(59, at => ("unseen-{at}", none))
     for position in 1..=59 {
-      show_twice("h{position}", position, clicks: 2)
-      show_twice("h{position}", position + 1, clicks: 1)
+      post_traffic("v1", 2, unseen[..position - 1] + [("h{position}", 2)])
+      post_traffic("v1", 2, unseen[..position] + [("h{position}", 1)])
     }
 
     expect advantage_at(59) == 3.46945e-18 and advantage_at(60) == 1.73472e-18

@@ -1,15 +1,12 @@
 import server/scenarios
-import ./scenes {
-  book, click, post_search, post_swap_experiment, post_traffic, reader, search_body, site,
-  with_server,
-}
+import ./scenes { book_gem, post_search, post_swap_experiment, post_traffic, reader, with_server }
 
 with scenarios
 
 test "the ranker that puts the better listing first scores higher" {
   with_server(() => {
     post_swap_experiment()
-    _ = book("mobile-v1-0", "gem")
+    book_gem()
     expect post_search("no-results", []).status() == 201
 
     // Under v1, the first position has an appeal of 0.25, and the second 0.5. So the DCG is
@@ -54,7 +51,7 @@ test "a ranker that has displayed nothing has no rates" {
 test "the better ranker still scores higher when its travelers don't scroll" {
   with_server(() => {
     post_swap_experiment()
-    post_traffic("v2", 48, [("gem", 24), ("plain", 3), ("fixed", 3)], depth: 1)
+    post_traffic("v2", 48, [("gem", 24), ("plain", none), ("fixed", none)])
 
     // Half of the device's searches displayed the second position. So the DCG is
     // 0.25 + 0.5 / 2 / log2(3) under v1, and 0.5 + 0.25 / 2 / log2(3) under v2.
@@ -69,7 +66,7 @@ test "the better ranker still scores higher when its travelers don't scroll" {
 test "where a ranker displayed nothing, it gets the device's rate times its standing" {
   with_server(() => {
     post_swap_experiment()
-    post_traffic("v3", 48, [("gem", 24), ("plain", 3)], depth: 1)
+    post_traffic("v3", 48, [("gem", 24), ("plain", none)])
 
     // At the device's rate it would have had 20 clicks, so its standing is 1.2. The second
     // position's appeal is 5 / 12 under the others: 0.5 + 1.2 * 5 / 12 / 2 / log2(3).
@@ -77,25 +74,11 @@ test "where a ranker displayed nothing, it gets the device's rate times its stan
   })
 }
 
-// Posts one ranking on a day of January 2027. `clicks` has a count for each displayed result.
-fn post_on(day: Int, ranker: Str, times: Int, results: [Text], clicks: [Int]) {
-  for n in 0..times {
-    id = "{day}-{ranker}-{results[0]}-{n}"
-    body = search_body(id, results, ranker: ranker)
-      .put("displayed", results[..clicks.size])
-      .put("time", "2027-01-0{day}T12:00:00Z")
-    expect site().post("/searches", body.finish()).status() == 201
-    for at, count in clicks {
-      if n < count { expect click(id, results[at]).status() == 201 }
-    }
-  }
-}
-
 // Position 2's advantage is 0.5, and "fair" gets 6 clicks in 10 at position 1.
 fn post_poor_and_fair() {
-  post_on(4, "poor", 20, ["x", "y"], [2, 1])
-  post_on(4, "poor", 20, ["y", "x"], [2, 1])
-  post_on(4, "fair", 10, ["c", "d"], [6, 3])
+  post_traffic("poor", 20, [("x", 2), ("y", 1)], day: 4)
+  post_traffic("poor", 20, [("y", 2), ("x", 1)], day: 4)
+  post_traffic("fair", 10, [("c", 6), ("d", 3)], day: 4)
 }
 
 fn scores(path: Str) -> List<Text> {
@@ -115,10 +98,10 @@ const good_leads: List<Text> = [
 ]
 
 test "a ranker that's best where it displayed isn't marked down where it didn't" {
-  results: List<Text> = ["a", "b"]
+  ranking: List<(Text, Int?)> = [("a", 8), ("b", none)]
   with_server(() => {
     post_poor_and_fair()
-    post_on(4, "good", 10, results[..each(1, 2)], [8])
+    post_traffic("good", 10, ranking[..each(1, 2)], day: 4)
     expect scores("/quality") == good_leads
     expect scores("/daily?device=mobile") == good_leads
 
@@ -130,7 +113,7 @@ test "a ranker that's best where it displayed isn't marked down where it didn't"
 test "rankers that displayed every position are scored by just their own clicks" {
   with_server(() => {
     post_poor_and_fair()
-    post_on(4, "good", 10, ["a", "b"], [8, 4])
+    post_traffic("good", 10, [("a", 8), ("b", 4)], day: 4)
     expect scores("/quality") == ["fair 0.978558 1.5", "good 1.30474 1.5", "poor 0.163093 1.5"]
   })
 }
@@ -138,9 +121,9 @@ test "rankers that displayed every position are scored by just their own clicks"
 test "a ranker with no clicks scores 0, and each of a ranker's days has its own standing" {
   with_server(() => {
     post_poor_and_fair()
-    post_on(4, "good", 10, ["a", "b"], [8])
-    post_on(5, "fair", 10, ["c", "d"], [3])
-    post_on(5, "none", 10, ["e", "f"], [0])
+    post_traffic("good", 10, [("a", 8), ("b", none)], day: 4)
+    post_traffic("fair", 10, [("c", 3), ("d", none)], day: 5)
+    post_traffic("none", 10, [("e", 0), ("f", none)], day: 5)
 
     expect scores("/quality")
       == ["fair 0.686599 1.45455", "good 1.04035 1.32258", "none 0 null", "poor 0.139433 1.38462"]

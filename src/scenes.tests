@@ -57,23 +57,27 @@ fn post_action(path: Str, search: Str, listing: Str) -> Reply {
   site().post(path, json.object().put("search", search).put("listing", listing).finish())
 }
 
-// Posts one ranking several times. Each listing is clicked in as many of those as `clicks` says.
-// Only the top `depth` results are displayed.
+// Posts one ranking several times, on a day of January 2027 or undated. Each listing is clicked in
+// as many of those searches as its count says. One with no count isn't displayed.
 pub fn post_traffic(
   ranker: Str,
   times: Int,
-  clicks: [(Text, Int)],
+  ranking: [(Text, Int?)],
   device: Str = "mobile",
-  depth: Size = 500,
+  day: Int? = none,
 ) {
-  results = clicks.map(((listing, _)) => listing)
+  results = ranking.map(((listing, _)) => listing)
+  displayed = ranking.filter(((_, clicks)) => clicks is not none).map(((listing, _)) => listing)
   for n in 0..times {
-    id = "{device}-{ranker}-{n}" + if depth < results.size { "-top-{depth}" } else { "" }
-    body = search_body(id, results, device: device, ranker: ranker)
-      .put("displayed", results.first_items(depth))
+    id = "{device}-{ranker}-day{day else 0}-{displayed.join("-")}-of{results.size}-{n}"
+    var body = search_body(id, results, device: device, ranker: ranker).put("displayed", displayed)
+    if day is some(number) {
+      body = body.put("time", "2027-01-{number.zero_pad(2)}T12:00:00Z")
+    }
+
     expect site().post("/searches", body.finish()).status() == 201
-    for (listing, count) in clicks.first_items(depth) {
-      if n < count { expect click(id, listing).status() == 201 }
+    for (listing, clicks) in ranking {
+      if n < (clicks else 0) { expect click(id, listing).status() == 201 }
     }
   }
 }
@@ -83,6 +87,11 @@ pub fn post_traffic(
 pub fn post_swap_experiment() {
   post_traffic("v1", 32, [("plain", 8), ("gem", 4), ("fixed", 2)])
   post_traffic("v2", 16, [("gem", 8), ("plain", 1), ("fixed", 1)])
+}
+
+// Books "gem" in that experiment's first search under v1.
+pub fn book_gem() {
+  expect book("mobile-v1-day0-plain-gem-fixed-of3-0", "gem").text_at("status") == "counted"
 }
 
 // Posts README.md's example on January 4, 2027.
