@@ -78,12 +78,12 @@ test "appeal is measured at the baseline that the reader chooses" with scenarios
 
     second = appeal_of("&baseline=2")
     expect second.int_at("baseline_position") == 2 and second.int_at("total") == 3
-    expect column(second, "listings", "listing") == `"spa" "hut" "inn"`
-    expect column(second, "listings", "shown") == "12 4 12"
-    expect column(second, "listings", "clicks") == "7 3 4"
-    expect column(second, "listings", "adjusted_shown") == "12 4 12"
-    expect column(second, "listings", "appeal") == "0.5 0.375 0.25"
-    expect column(second, "listings", "booking_appeal") == "0.0714286 0 0"
+    expect column(second, "listing") == `"spa" "hut" "inn"`
+    expect column(second, "shown") == "12 4 12"
+    expect column(second, "clicks") == "7 3 4"
+    expect column(second, "adjusted_shown") == "12 4 12"
+    expect column(second, "appeal") == "0.5 0.375 0.25"
+    expect column(second, "booking_appeal") == "0.0714286 0 0"
 
     for baseline in ["0", "501", "-1", "2.5", "top"] {
       refused = appeal_of("&baseline={baseline}")
@@ -97,26 +97,26 @@ test "a baseline works with a range and with the other parameters" with scenario
     post_three_positions()
 
     under_v1 = appeal_of("&baseline=3&ranker=v1")
-    expect column(under_v1, "listings", "listing") == `"spa" "inn"`
-    expect column(under_v1, "listings", "appeal") == "0.25 0.125"
-    expect column(under_v1, "listings", "adjusted_shown") == "4 4"
+    expect column(under_v1, "listing") == `"spa" "inn"`
+    expect column(under_v1, "appeal") == "0.25 0.125"
+    expect column(under_v1, "adjusted_shown") == "4 4"
 
     paged = appeal_of("&baseline=3&min_shown=5&offset=1")
-    expect paged.int_at("total") == 2 and column(paged, "listings", "listing") == `"inn"`
-    expect column(paged, "listings", "appeal") == "0.125"
-    expect column(appeal_of("&baseline=3&limit=1"), "listings", "appeal") == "0.25"
-    expect column(appeal_of("&baseline=3&listing=hut"), "listings", "appeal") == "0.1875"
+    expect paged.int_at("total") == 2 and column(paged, "listing") == `"inn"`
+    expect column(paged, "appeal") == "0.125"
+    expect column(appeal_of("&baseline=3&limit=1"), "appeal") == "0.25"
+    expect column(appeal_of("&baseline=3&listing=hut"), "appeal") == "0.1875"
 
     first_day = appeal_of("&baseline=2&until=2027-01-04")
-    expect column(first_day, "listings", "listing") == `"spa" "inn"`
-    expect column(first_day, "listings", "appeal") == "0.5 0.25"
-    expect column(first_day, "listings", "booking_appeal") == "0.0833333 0"
+    expect column(first_day, "listing") == `"spa" "inn"`
+    expect column(first_day, "appeal") == "0.5 0.25"
+    expect column(first_day, "booking_appeal") == "0.0833333 0"
 
     // Position 3 was first displayed on the next day.
     unseen = appeal_of("&baseline=3&until=2027-01-04")
     expect unseen.int_at("baseline_position") == 3
-    expect column(unseen, "listings", "shown") == "8 8"
-    expect column(unseen, "listings", "appeal") == "null null"
+    expect column(unseen, "shown") == "8 8"
+    expect column(unseen, "appeal") == "null null"
   })
 }
 

@@ -1,30 +1,26 @@
 import server/scenarios { Reply, kill, start }
-import ./scenes { book, oslo_search, post_search_at, post_two_days, reader, site, with_server }
+import ./scenes {
+  book, oslo_search, post_search_at, post_two_days, reader, rows_of, site, with_server,
+}
 
 with scenarios
 
 fn daily(filters: Str = "") -> Reply { reader().get("/daily?device=mobile&{filters}") }
 
-fn summaries(report: Reply) -> List<Text> {
-  fields = [
-    "day", "ranker", "searches", "clicks", "bookings", "baseline_position", "adjusted_dcg",
-    "adjusted_mean_position",
-  ]
-
-  List.filled_by(report.int_at("days.size"), at => {
-    fields.map(field => report.json_at("days.{at}.{field}").replace(`"`, "")).join(" ")
-  })
-}
+const summary = [
+  "day", "ranker", "searches", "clicks", "bookings", "baseline_position", "adjusted_dcg",
+  "adjusted_mean_position",
+]
 
 test "each day is scored against the whole range" {
   with_server(() => {
     post_two_days()
     report = daily("since=2027-01-04")
     expect report.int_at("total") == 3
-    expect summaries(report) == [
-      "2027-01-04 v1 4 4 0 1 1.13093 1.66667",
-      "2027-01-04 v2 4 5 1 1 1.31546 1.33333",
-      "2027-01-05 v2 4 1 0 1 0.315465 2",
+    expect rows_of(report, summary) == [
+      `"2027-01-04" "v1" 4 4 0 1 1.13093 1.66667`,
+      `"2027-01-04" "v2" 4 5 1 1 1.31546 1.33333`,
+      `"2027-01-05" "v2" 4 1 0 1 0.315465 2`,
     ]
 
     expect daily("since=2027-01-04&ranker=v2&offset=1").body
@@ -45,8 +41,8 @@ test "an undated search comes last, and takes its booking with it to its earlies
     expect site().post("/searches", oslo_search("u1").finish()).status() == 201
     expect book("u1", "hut").status() == 201
 
-    rows = summaries(daily())
-    expect rows.size == 4 and rows[3] == "null v2 1 0 1 1 0 null"
+    rows = rows_of(daily(), summary)
+    expect rows.size == 4 and rows[3] == `null "v2" 1 0 1 1 0 null`
     expect daily("since=2000-01-01").body == dated.body
 
     for time in ["2027-01-06T00:10:00Z", "2027-01-05T23:59:59.500Z", "2027-01-07T08:00:00Z"] {
@@ -60,7 +56,8 @@ test "an undated search comes last, and takes its booking with it to its earlies
 
     kill()
     start([])
-    expect summaries(daily()) == summaries(dated)[..2] + ["2027-01-05 v2 5 1 1 1 0.252372 2"]
+    expect rows_of(daily(), summary)
+      == rows_of(dated, summary)[..2] + [`"2027-01-05" "v2" 5 1 1 1 0.252372 2`]
     expect daily("since=2000-01-01").body == daily().body
   })
 }
@@ -73,7 +70,7 @@ test "days come in pages of the usual sizes" {
     first = daily()
     expect first.int_at("total") == 101 and first.int_at("days.size") == 100
     expect daily("limit=1000").int_at("days.size") == 101
-    expect summaries(daily("offset=100")) == ["2099-12-31 v1 1 0 0 null null null"]
+    expect rows_of(daily("offset=100"), summary) == [`"2099-12-31" "v1" 1 0 0 null null null`]
     expect daily("offset=102").body == `{"total":101,"days":[]}`
     for filters in ["limit=0", "limit=1001", "offset=-1"] { expect daily(filters).status() == 400 }
     expect reader().get("/daily").status() == 400

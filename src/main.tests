@@ -1,7 +1,9 @@
 // These tests run the real server on a simulated network, disk and clock.
 import tasks
-import server/scenarios { anonymous, move_clock, power_loss, start }
-import ./scenes { book, click, post_search, post_search_at, reader, search_body, site, with_server }
+import server/scenarios { Reply, anonymous, move_clock, power_loss, start }
+import ./scenes {
+  book, click, post_search, post_search_at, reader, rows_of, search_body, site, with_server,
+}
 
 with scenarios
 
@@ -155,13 +157,13 @@ test "of two searches that race for an id, just the one that's accepted counts" 
   })
 }
 
-// Returns each day's searches, clicks and bookings.
-fn daily_counts(filters: Str = "") -> List<Text> {
-  report = reader().get("/daily?device=mobile&{filters}")
-  List.filled_by(report.int_at("total"), at => {
-    counts = ["searches", "clicks", "bookings"].map(it => "{report.int_at("days.{at}.{it}")}")
-    "{report.text_at("days.{at}.day")}: {counts.join(" ")}"
-  })
+fn daily(range: Str) -> Reply { reader().get("/daily?device=mobile&{range}") }
+
+// Each row is a day with its searches, clicks and bookings.
+fn expect_days(range: Str, rows: [Text]) {
+  report = daily(range)
+  expect rows_of(report, ["day", "searches", "clicks", "bookings"]) == rows
+  expect report.int_at("total") == rows.size
 }
 
 test "a search is on just one day while its times race with a click and a report" {
@@ -171,11 +173,11 @@ test "a search is on just one day while its times race with a click and a report
       0 => expect post_search_at("2027-01-05T12:00:00Z", "s1", ["a"]).status() == 200
       1 => expect post_search_at("2027-01-06T12:00:00Z", "s1", ["a"]).status() == 200
       2 => expect click("s1", "a").status() == 201
-      else => expect daily_counts("since=2027-01-01").size == 1
+      else => expect daily("since=2027-01-01").int_at("total") == 1
     }))
 
-    expect daily_counts("since=2027-01-01") == ["2027-01-05: 1 1 0"]
-    expect daily_counts("since=2027-01-06").is_empty()
+    expect_days("since=2027-01-01", [`"2027-01-05" 1 1 0`])
+    expect_days("since=2027-01-06", [])
   })
 }
 
@@ -219,8 +221,8 @@ test "whatever fails, a search that moves is on just one day, with its click and
 
     day = reader().get("/searches/s1").text_at("search.day")
     if moved.end is :status(200) { expect day == "2027-01-05" }
-    expect daily_counts("since=2027-01-01") == ["{day}: 1 1 1"]
-    expect daily_counts("since={day}&until={day}") == ["{day}: 1 1 1"]
+    expect_days("since=2027-01-01", ["\"{day}\" 1 1 1"])
+    expect_days("since={day}&until={day}", ["\"{day}\" 1 1 1"])
   })
 }
 

@@ -1,7 +1,7 @@
 import server/scenarios
 import ./scenes {
   book, click, column, post_search, post_swap_experiment, post_three_positions, post_traffic,
-  reader, search_body, site, with_server,
+  reader, rows_of, search_body, site, with_server,
 }
 
 test "each position's counts are of what was displayed on that device" with scenarios {
@@ -16,25 +16,17 @@ test "each position's counts are of what was displayed on that device" with scen
     _ = site().post("/searches", search_body("s3", ["a"], device: "mobile-app").finish())
 
     report = reader().get("/positions?device=mobile")
-    expect report.int_at("positions.size") == 2
-    expect counts_at(report, 0) == (2, 0, 1) and counts_at(report, 1) == (1, 1, 0)
+    counts = ["shown", "clicks", "bookings"]
+    expect rows_of(report, counts) == ["2 0 1", "1 1 0"]
 
     // The traveler scrolls down, and the click that was waiting counts.
     _ = post_search("s1", ["a", "b", "c"])
     scrolled = reader().get("/positions?device=mobile")
-    expect counts_at(scrolled, 0) == (2, 0, 1) and counts_at(scrolled, 2) == (1, 1, 0)
+    expect rows_of(scrolled, counts) == ["2 0 1", "1 1 0", "1 1 0"]
 
     expect reader().get("/positions?device=watch").int_at("positions.size") == 0
     expect reader().get("/positions").status() == 400
   })
-}
-
-fn counts_at(report: scenarios.Reply, row: Int) -> (Int, Int, Int) {
-  (
-    report.int_at("positions.{row}.shown"),
-    report.int_at("positions.{row}.clicks"),
-    report.int_at("positions.{row}.bookings"),
-  )
 }
 
 test "a position's advantage comes from the listings that moved, on that device" with scenarios {
@@ -69,33 +61,32 @@ test "the same rows are compared with the baseline that the reader chooses" with
 
     for (baseline, advantages) in [(1, "1 0.5 0.25"), (2, "2 1 0.5"), (3, "4 2 1")] {
       report = positions_of("&baseline={baseline}")
-      expect column(report, "positions", "position") == "1 2 3"
-      expect column(report, "positions", "advantage") == advantages
-      expect column(report, "positions", "compared_with") == "{baseline} {baseline} {baseline}"
-      expect column(report, "positions", "shown") == "12 12 4"
-      expect column(report, "positions", "clicks") == "9 4 1"
-      expect column(report, "positions", "bookings") == "1 0 0"
+      expect column(report, "position") == "1 2 3"
+      expect column(report, "advantage") == advantages
+      expect column(report, "compared_with") == "{baseline} {baseline} {baseline}"
+      expect column(report, "shown") == "12 12 4"
+      expect column(report, "clicks") == "9 4 1"
+      expect column(report, "bookings") == "1 0 0"
     }
 
-    expect column(positions_of("&baseline=2&until=2027-01-04"), "positions", "advantage") == "2 1"
+    expect column(positions_of("&baseline=2&until=2027-01-04"), "advantage") == "2 1"
 
     // Position 3 was first displayed on the next day.
-    expect column(positions_of("&baseline=3&until=2027-01-04"), "positions", "advantage")
-      == "null null"
+    expect column(positions_of("&baseline=3&until=2027-01-04"), "advantage") == "null null"
   })
 }
 
 test "a row that can't be compared with the baseline says why not" with scenarios {
   with_server(() => {
     post_swap_experiment()
-    expect column(positions_of("&baseline=2"), "positions", "advantage") == "4 1 null"
+    expect column(positions_of("&baseline=2"), "advantage") == "4 1 null"
 
     // Position 3 shares no listing, and 500 was never displayed.
     for baseline in [3, 500] {
       report = positions_of("&baseline={baseline}")
-      expect column(report, "positions", "advantage") == "null null null"
-      expect column(report, "positions", "compared_with") == "null null null"
-      expect column(report, "positions", "why_not")
+      expect column(report, "advantage") == "null null null"
+      expect column(report, "compared_with") == "null null null"
+      expect column(report, "why_not")
         == `"not_comparable_with_baseline" "not_comparable_with_baseline" "no_shared_listings"`
     }
   })
@@ -106,10 +97,10 @@ test "an advantage over the baseline is rounded only once" with scenarios {
     post_traffic("v1", 3, [("a", 3), ("b", 2)])
     post_traffic("v2", 3, [("b", 3), ("a", 2)])
     post_traffic("v3", 7, [("c", 0), ("d", 0), ("a", 1)])
-    expect column(positions_of(""), "positions", "advantage") == "1 0.666667 0.142857"
+    expect column(positions_of(""), "advantage") == "1 0.666667 0.142857"
 
     // 0.142857 / 0.666667 would be 0.214285.
-    expect column(positions_of("&baseline=2"), "positions", "advantage") == "1.5 1 0.214286"
+    expect column(positions_of("&baseline=2"), "advantage") == "1.5 1 0.214286"
   })
 }
 

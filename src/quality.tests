@@ -1,5 +1,7 @@
 import server/scenarios
-import ./scenes { book_gem, post_search, post_swap_experiment, post_traffic, reader, with_server }
+import ./scenes {
+  book_gem, column, post_search, post_swap_experiment, post_traffic, reader, rows_of, with_server,
+}
 
 with scenarios
 
@@ -56,8 +58,7 @@ test "the better ranker still scores higher when its travelers don't scroll" {
     // Half of the device's searches displayed the second position. So the DCG is
     // 0.25 + 0.5 / 2 / log2(3) under v1, and 0.5 + 0.25 / 2 / log2(3) under v2.
     report = reader().get("/quality")
-    expect [0, 1].map(n => "{report.json_at("rankers.{n}.adjusted_dcg")}")
-      == ["0.407732", "0.578866"]
+    expect column(report, "adjusted_dcg") == "0.407732 0.578866"
     expect report.json_at("rankers.0.adjusted_mean_position") == "1.5"
     expect report.json_at("rankers.1.adjusted_mean_position") == "1.2"
   })
@@ -81,20 +82,12 @@ fn post_poor_and_fair() {
   post_traffic("fair", 10, [("c", 6), ("d", 3)], day: 4)
 }
 
-fn scores(path: Str) -> List<Text> {
-  report = reader().get(path)
-  rows = if path.starts_with("/daily") { "days" } else { "rankers" }
-  List.filled_by(report.int_at("{rows}.size"), at => {
-    ["ranker", "adjusted_dcg", "adjusted_mean_position"]
-      .map(field => report.json_at("{rows}.{at}.{field}").replace(`"`, ""))
-      .join(" ")
-  })
-}
+const scores = ["ranker", "adjusted_dcg", "adjusted_mean_position"]
 
 const good_leads: List<Text> = [
-  "fair 0.915465 1.45455",
-  "good 1.08041 1.35714",
-  "poor 0.152577 1.45455",
+  `"fair" 0.915465 1.45455`,
+  `"good" 1.08041 1.35714`,
+  `"poor" 0.152577 1.45455`,
 ]
 
 test "a ranker that's best where it displayed isn't marked down where it didn't" {
@@ -102,8 +95,8 @@ test "a ranker that's best where it displayed isn't marked down where it didn't"
   with_server(() => {
     post_poor_and_fair()
     post_traffic("good", 10, ranking[..each(1, 2)], day: 4)
-    expect scores("/quality") == good_leads
-    expect scores("/daily?device=mobile") == good_leads
+    expect rows_of(reader().get("/quality"), scores) == good_leads
+    expect rows_of(reader().get("/daily?device=mobile"), scores) == good_leads
 
     good = reader().get("/quality?ranker=good")
     expect good.int_at("rankers.0.clicks") == 8 and good.int_at("rankers.0.adjusted_clicks") == 8
@@ -114,7 +107,8 @@ test "rankers that displayed every position are scored by just their own clicks"
   with_server(() => {
     post_poor_and_fair()
     post_traffic("good", 10, [("a", 8), ("b", 4)], day: 4)
-    expect scores("/quality") == ["fair 0.978558 1.5", "good 1.30474 1.5", "poor 0.163093 1.5"]
+    expect rows_of(reader().get("/quality"), scores)
+      == [`"fair" 0.978558 1.5`, `"good" 1.30474 1.5`, `"poor" 0.163093 1.5`]
   })
 }
 
@@ -125,17 +119,21 @@ test "a ranker with no clicks scores 0, and each of a ranker's days has its own 
     post_traffic("fair", 10, [("c", 3), ("d", none)], day: 5)
     post_traffic("none", 10, [("e", 0), ("f", none)], day: 5)
 
-    expect scores("/quality")
-      == ["fair 0.686599 1.45455", "good 1.04035 1.32258", "none 0 null", "poor 0.139433 1.38462"]
-    expect scores("/daily?device=mobile") == [
-      "fair 0.836599 1.38462",
-      "good 1.04035 1.32258",
-      "poor 0.139433 1.38462",
-      "fair 0.390133 1.32258",
-      "none 0 null",
+    expect rows_of(reader().get("/quality"), scores) == [
+      `"fair" 0.686599 1.45455`,
+      `"good" 1.04035 1.32258`,
+      `"none" 0 null`,
+      `"poor" 0.139433 1.38462`,
+    ]
+    expect rows_of(reader().get("/daily?device=mobile"), scores) == [
+      `"fair" 0.836599 1.38462`,
+      `"good" 1.04035 1.32258`,
+      `"poor" 0.139433 1.38462`,
+      `"fair" 0.390133 1.32258`,
+      `"none" 0 null`,
     ]
 
-    expect scores("/quality?until=2027-01-04") == good_leads
-    expect scores("/daily?device=mobile&until=2027-01-04") == good_leads
+    expect rows_of(reader().get("/quality?until=2027-01-04"), scores) == good_leads
+    expect rows_of(reader().get("/daily?device=mobile&until=2027-01-04"), scores) == good_leads
   })
 }

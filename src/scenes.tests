@@ -19,12 +19,21 @@ pub fn reader() -> TestClient {
   as_user("ann").with_header("authorization", "Bearer {reader_token}")
 }
 
-// Returns one field of each of a report's rows, as JSON, with spaces between.
-pub fn column(report: Reply, rows: Str, field: Str) -> Text {
-  List
-    .filled_by(report.int_at("{rows}.size"), at => report.json_at("{rows}.{at}.{field}"))
-    .join(" ")
+// Returns a line for each of a report's rows, which has these fields as JSON, with spaces between.
+pub fn rows_of(report: Reply, fields: [Str]) -> List<Text> {
+  // A report's only list is its rows.
+  document = json.parse(report.body)
+  for member in document.root().entries() {
+    if member.value.json().starts_with("[") {
+      return member.value.items().map(row => fields.map(field => row.at(field).json()).join(" "))
+    }
+  }
+
+  panic("the reply isn't a report")
 }
+
+// Returns one field of all the rows, on one line.
+pub fn column(report: Reply, field: Str) -> Text { rows_of(report, [field]).join(" ") }
 
 pub fn search_body(
   id: Str,
