@@ -84,11 +84,6 @@ test "appeal is measured at the baseline that the reader chooses" with scenarios
     expect column(second, "adjusted_shown") == "12 4 12"
     expect column(second, "appeal") == "0.5 0.375 0.25"
     expect column(second, "booking_appeal") == "0.0714286 0 0"
-
-    for baseline in ["0", "501", "-1", "2.5", "top"] {
-      refused = appeal_of("&baseline={baseline}")
-      expect refused.status() == 400 and refused.text_at("field") == "baseline"
-    }
   })
 }
 

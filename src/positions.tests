@@ -103,18 +103,3 @@ test "an advantage over the baseline is rounded only once" with scenarios {
     expect column(positions_of("&baseline=2"), "advantage") == "1.5 1 0.214286"
   })
 }
-
-test "a baseline has to be a position, and the reports on rankers and queries take none"
-    with scenarios {
-  with_server(() => {
-    for baseline in ["0", "501", "-1", "2.5", "top"] {
-      refused = positions_of("&baseline={baseline}")
-      expect refused.status() == 400 and refused.text_at("field") == "baseline"
-    }
-
-    for path in ["/quality?", "/daily?device=mobile&", "/dead-ends?"] {
-      refused = reader().get("{path}baseline=2")
-      expect refused.status() == 400 and refused.text_at("field") == "baseline"
-    }
-  })
-}

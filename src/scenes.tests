@@ -19,6 +19,12 @@ pub fn reader() -> TestClient {
   as_user("ann").with_header("authorization", "Bearer {reader_token}")
 }
 
+// Each is ready for more parameters.
+pub const report_paths = [
+  "/positions?device=mobile&", "/appeal?device=mobile&", "/quality?", "/dead-ends?",
+  "/daily?device=mobile&",
+]
+
 // Returns a line for each of a report's rows, which has these fields as JSON, with spaces between.
 pub fn rows_of(report: Reply, fields: [Str]) -> List<Text> {
   // A report's only list is its rows.

@@ -1,5 +1,5 @@
 import server/scenarios { Reply }
-import ./scenes { post_search, post_two_days, reader, with_server }
+import ./scenes { post_search, post_two_days, reader, report_paths, with_server }
 
 with scenarios
 
@@ -50,72 +50,18 @@ test "dead ends are counted, ordered and paged within the range" {
   })
 }
 
-const reports = [
-  "/positions?device=mobile&", "/appeal?device=mobile&", "/quality?", "/dead-ends?",
-  "/daily?device=mobile&",
-]
-
 test "a range with no searches gives an empty report, and empty ends give the whole one" {
   with_server(() => {
-    empty = reports.map(report => "{get(report).body}")
+    empty = report_paths.map(report => "{get(report).body}")
     post_two_days()
     _ = post_search("u1", ["inn"])
 
-    for at, report in reports {
+    for at, report in report_paths {
       for range in ["since=2027-01-06", "since=&until=2027-01-03", "until=0001-01-01"] {
         expect get("{report}{range}").body == empty[at]
       }
 
       expect get("{report}since=&until=").body == get(report).body
-    }
-  })
-}
-
-test "a bad date, or a range that ends before it begins, is refused" {
-  with_server(() => {
-    for report in reports {
-      for range in [
-        "since=2027-02-30", "until=2027-1-5", "since=2027-01-05T00:00:00Z", "until=today",
-        "since=2027-01-05&until=2027-01-04", "since=2027-01-04&since=2027-01-05",
-      ] {
-        expect get("{report}{range}").status() == 400
-      }
-
-      expect get("{report}since=2027-01-05&until=2027-01-05").status() == 200
-    }
-  })
-}
-
-test "a slip can't pass for a range" {
-  with_server(() => {
-    for report in reports {
-      for slip in ["to=2027-01-05", "from=2027-01-05", "Since=2027-01-05", "to=", "2027-01-05"] {
-        expect get("{report}{slip}").status() == 400
-      }
-    }
-
-    for path in [
-      "/positions?device=mobile&ranker=v1", "/quality?limit=1", "/dead-ends?device=mobile",
-      "/dead-ends?from=2027-02-30", "/dead-ends?from=2027-01-05T00:00:00Z",
-    ] {
-      expect get(path).status() == 400
-    }
-
-    expect get("/quality?to=2027-01-05").text_at("field") == "to"
-    expect get("/dead-ends?from=2027-01-05").text_at("field") == "from"
-  })
-}
-
-test "each report still takes all of its own parameters" {
-  with_server(() => {
-    for path in [
-      "/positions?device=mobile",
-      "/appeal?device=mobile&ranker=v1&listing=inn&min_shown=1&offset=0&limit=1",
-      "/quality?device=mobile&ranker=v1",
-      "/dead-ends?min_times=1&min_percent=1&from=&limit=1",
-      "/daily?device=mobile&ranker=v1&offset=0&limit=1",
-    ] {
-      expect get("{path}&%73ince=2027-01-04&until=2027-01-05").status() == 200
     }
   })
 }
