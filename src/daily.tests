@@ -1,6 +1,7 @@
 import server/scenarios { Reply, kill, start }
 import ./scenes {
-  book, oslo_search, post_search_at, post_two_days, reader, rows_of, site, with_server,
+  book, click, oslo_search, post_search, search_body, post_search_at, post_two_days, reader,
+  rows_of, site, with_server,
 }
 
 with scenarios
@@ -74,5 +75,26 @@ test "days come in pages of the usual sizes" {
     expect daily("offset=102").body == `{"total":101,"days":[]}`
     for filters in ["limit=0", "limit=1001", "offset=-1"] { expect daily(filters).status() == 400 }
     expect reader().get("/daily").status() == 400
+  })
+}
+
+test "with no range, an undated search has a row just until it's given a day" {
+  with_server(() => {
+    (noon, counts) = ("2027-01-04T12:00:00Z", ["day", "searches", "clicks"])
+    expect post_search_at(noon, "s1", ["a"]).status() == 201
+    for id in ["s1", "s2"] { expect click(id, "a").status() == 201 }
+    first = daily()
+    expect rows_of(first, counts) == [`"2027-01-04" 1 1`]
+
+    on_tv = search_body("s3", ["a"], device: "tv")
+    expect site().post("/searches", on_tv.finish()).status() == 201
+    expect daily().body == first.body
+
+    expect post_search("s2", ["a"]).status() == 201
+    expect rows_of(daily(), counts) == [`"2027-01-04" 1 1`, "null 1 1"]
+
+    expect post_search_at(noon, "s2", ["a"]).status() == 200
+    expect site().post("/searches", on_tv.put("time", noon).finish()).status() == 200
+    expect rows_of(daily(), counts) == [`"2027-01-04" 2 2`]
   })
 }

@@ -1,11 +1,16 @@
 import random
 import server/scenarios { kill, start }
-import ./scenes { book, click, reader, search_body, site, with_server }
+import ./scenes { book, both_ways, click, column, reader, search_body, site, with_server }
 
 with scenarios
 
 fn search(id: Str, query: Str, results: [Text] = ["a"]) {
   expect site().post("/searches", search_body(id, results, query: query).finish()).status() == 201
+}
+
+fn dated_search(id: Str, query: Str) {
+  body = search_body(id, ["a"], query: query).put("time", "2027-01-04T12:00:00Z")
+  expect site().post("/searches", body.finish()).status() == 201
 }
 
 fn dead_ends(filters: Str = "") -> scenarios.Reply { reader().get("/dead-ends?{filters}") }
@@ -86,6 +91,25 @@ test "an empty from gives the first page, whose next outlasts more posts and a r
   })
 }
 
+test "a next from a range gives the first page with no range, and so does the reverse" {
+  with_server(() => {
+    for query in ["oslo", "paris", "rome"] {
+      for n in 0..2 { dated_search("{query}-{n}", query) }
+    }
+
+    plain = "limit=1&from={dead_ends("limit=1").text_at("next")}"
+    ranged = "limit=1&from={dead_ends("limit=1&since=2027-01-04").text_at("next")}"
+    kill()
+    start([])
+
+    expect column(dead_ends(plain), "query") == `"paris"`
+    expect column(dead_ends("{plain}&since=2027-01-04"), "query") == `"oslo"`
+    expect column(dead_ends(ranged), "query") == `"oslo"`
+    expect column(dead_ends("{ranged}&since=2027-01-04"), "query") == `"paris"`
+    expect column(dead_ends("{ranged}&until=2027-01-09"), "query") == `"paris"`
+  })
+}
+
 type Query = Text where it.size <= 1000
 
 // Each page's `next` has a query in it, so the queries are drawn too.
@@ -98,10 +122,7 @@ test "a from is taken just if it's a page's next, with or without a range" (
   var rng = random.new(seed)
   with_server(() => {
     if not other.is_empty() { expect_to_be_refused(other) }
-    for n, query in queries[..] + ["oslo", "rome"] {
-      body = search_body("s{n}", ["a"], query: query).put("time", "2027-01-04T12:00:00Z")
-      expect site().post("/searches", body.finish()).status() == 201
-    }
+    for n, query in queries[..] + ["oslo", "rome"] { dated_search("s{n}", query) }
 
     for filters in ["min_times=1", "min_times=1&since=2027-01-04"] {
       all = dead_ends(filters)
@@ -138,5 +159,15 @@ test "a Turkish name is one query in either case" {
     for n, query in ["İstanbul", "istanbul", "DİYARBAKIR", "Diyarbakır"] { search("s{n}", query) }
     expect dead_ends().int_at("queries.size") == 2
     expect dead_ends().text_at("queries.1.query") == "istanbul"
+  })
+}
+
+test "a query is shown case-folded" {
+  with_server(() => {
+    for n, query in ["Gießen", "GIESSEN"] { dated_search("s{n}", query) }
+    for range in both_ways {
+      expect dead_ends(range).json_at("queries")
+        == `[{"query":"giessen","searches":2,"dead_ends":2,"nothing_displayed":0}]`
+    }
   })
 }

@@ -1,6 +1,6 @@
 // What the reports do with their parameters.
 import server/scenarios { Reply }
-import ./scenes { reader, report_paths, with_server }
+import ./scenes { post_search, reader, report_paths, with_server }
 
 with scenarios
 
@@ -71,5 +71,20 @@ test "a baseline has to be a position, and the reports on rankers and queries ta
     for report in ["/quality?", "/daily?device=mobile&", "/dead-ends?"] {
       expect_to_be_refused("{report}baseline=2", "baseline")
     }
+  })
+}
+
+test "a stray parameter is named before a bad range, and that before a bad from" {
+  with_server(() => {
+    backward = "since=2027-01-05&until=2027-01-04"
+    for report in report_paths { expect_to_be_refused("{report}to=1&{backward}", "to") }
+    expect_to_be_refused("/dead-ends?from=junk&{backward}", "since")
+  })
+}
+
+test "a lookup isn't a report, so it ignores a stray parameter" {
+  with_server(() => {
+    expect post_search("s1", ["a"]).status() == 201
+    for path in ["/searches/s1?to=1", "/searches?id=s1&to=1"] { expect get(path).status() == 200 }
   })
 }

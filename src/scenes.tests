@@ -25,6 +25,9 @@ pub const report_paths = [
   "/daily?device=mobile&",
 ]
 
+// No range, which reads the running totals, and one that counts January 4, 2027 afresh.
+pub const both_ways = ["", "since=2027-01-04"]
+
 // Returns a line for each of a report's rows, which has these fields as JSON, with spaces between.
 pub fn rows_of(report: Reply, fields: [Str]) -> List<Text> {
   // A report's only list is its rows.
