@@ -9,20 +9,20 @@ import dataclasses
 import random
 import sys
 
-from size import ALL_DAYS, PORT, REPORTS, Traffic, seconds_for, server_with
+from load import ALL_DAYS, PORT, REPORTS, Traffic, server_with
 
 RANGES = [report + ALL_DAYS for report in REPORTS if "baseline" not in report]
 RANGES += [f"/positions?device=tv&{ALL_DAYS}"]
 
 
-def too_slow(paths, small, large, allowed):
+def too_slow(program, paths, small, large, allowed):
     """Returns the reports that take over `allowed` times as long on the larger traffic."""
     print(small, large, sep="\n")
     failed = []
-    with server_with(small, PORT), server_with(large, PORT + 1):
+    with server_with(small, program) as first, server_with(large, program, PORT + 1) as second:
         for path in paths:
             # The servers take turns, since a shared machine's speed drifts.
-            turns = [(seconds_for(path, PORT), seconds_for(path, PORT + 1)) for _ in range(5)]
+            turns = [(first.seconds_for(path), second.seconds_for(path)) for _ in range(5)]
             before, after = map(min, zip(*turns))
             print(f"{path}: {before:.2f} s, then {after:.2f} s; {allowed:.1f} times allowed")
             if after > allowed * before:
@@ -30,15 +30,15 @@ def too_slow(paths, small, large, allowed):
     return failed
 
 
-def with_more_versions(rng):
+def with_more_versions(program, rng):
     """A report with no range is left out, as it reads the running tallies, which versions add to."""
     results = rng.randint(20, 30)
     few = Traffic(100_000, results, range(results), listings=rng.randint(1000, 10_000))
     many = dataclasses.replace(few, days_per_version=rng.randint(1, 7))
-    return too_slow(RANGES, few, many, allowed=1.6)
+    return too_slow(program, RANGES, few, many, allowed=1.6)
 
 
-def with_longer_lists(rng):
+def with_longer_lists(program, rng):
     """The displayed results keep their distance from the end of the list."""
     results, displayed = rng.randint(40, 60), rng.randint(5, 25)
     first = rng.randint(0, results - displayed)
@@ -46,12 +46,12 @@ def with_longer_lists(rng):
     short.id_format = f"hotel-{{:0{rng.randint(4, 20)}}}"
     first += 500 - results
     long = dataclasses.replace(short, results=500, displayed=range(first, first + displayed))
-    return too_slow(RANGES + ["/daily?device=mobile"], short, long, allowed=500 / results)
+    return too_slow(program, RANGES + ["/daily?device=mobile"], short, long, allowed=500 / results)
 
 
-if __name__ == "__main__":
-    seed = int(sys.argv[2]) if sys.argv[2:] else random.randrange(1000)
-    print(f"seed {seed}")
-    rng = random.Random(seed)
-    failed = with_more_versions(rng) + with_longer_lists(rng)
-    assert not failed, failed
+program = sys.argv[1]
+seed = int(sys.argv[2]) if sys.argv[2:] else random.randrange(1000)
+print(f"seed {seed}")
+rng = random.Random(seed)
+failed = with_more_versions(program, rng) + with_longer_lists(program, rng)
+assert not failed, failed
