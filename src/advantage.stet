@@ -3,8 +3,9 @@ import json { Json }
 import ./fit { Trial }
 import ./join { Counts }
 import ./links { slots }
+import ./listings { History }
 import ./searches { Label, Position }
-import ./tallies { History, Source }
+import ./sources { Source }
 
 // What was seen at one position. A listing is shared if it was also displayed at another.
 pub data Evidence { counts: Counts = Counts {}, shared_listings: Int = 0 }
@@ -25,10 +26,10 @@ pub type Advantages {
 
 pub fn on_device(source: Source, device: Label) -> Advantages {
   claim every island: Set<Int> {
-    if tallies.is_island(island, source, device) { result.keep_to(island) }
+    if sources.is_island(island, source, device) { result.keep_to(island) }
   }
 
-  estimate(tallies.histories(source, device))
+  estimate(listings.histories(source, device))
 }
 
 // Whether no comparison is between one of these positions and one outside them. If there's only

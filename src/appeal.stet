@@ -7,12 +7,13 @@ import server/verbs { Verbs }
 import ./advantage
 import ./callers { Reader }
 import ./days { Range }
-import ./figures { refuse_other_parameters, PageSize, ratio }
+import ./figures { PageSize, ratio, refuse_other_parameters }
 import ./join { Counts }
+import ./listings { Cell, History }
 import ./scale { Scale }
 import ./searches { Id, Label, Position }
+import ./sources { Source }
 import ./state { database }
-import ./tallies { Cell, History, Source }
 import ./totals
 
 pub fn add_routes(edit router: http.Router<Text>) { router.read("GET /appeal", show) }
@@ -60,15 +61,15 @@ fn report(source: Source, wanted: Wanted) -> Report {
   // listings connect to the baseline.
   spec allowed = Scale.on_device(source, wanted.device, wanted.baseline)
   claim allowed.is_connected(source, wanted.device)
-  claim result.is_made_from(tallies.histories(source, wanted.device, wanted.ranker), allowed)
+  claim result.is_made_from(listings.histories(source, wanted.device, wanted.ranker), allowed)
   claim result.rests_on(wanted.min_shown)
   claim wanted.baseline is none or result.baseline_position == wanted.baseline
 
   // The advantages come from every ranker, since listings mostly move when the ranker changes.
-  var histories = tallies.histories(source, wanted.device)
+  var histories = listings.histories(source, wanted.device)
   scale = Scale.of(advantage.estimate(histories), wanted.baseline)
   if wanted.ranker is not none {
-    histories = tallies.histories(source, wanted.device, wanted.ranker)
+    histories = listings.histories(source, wanted.device, wanted.ranker)
   }
 
   ranked(histories, scale, wanted)

@@ -1,4 +1,5 @@
 import server/scenarios
+import ./listings { History }
 import ./samples { history }
 import ./scenes {
   book_gem, column, post_swap_experiment, post_three_positions, post_traffic, reader, with_server,

@@ -3,7 +3,8 @@
 // sorts them into the order that a table would have.
 import ./join { Counts, SearchLog }
 import ./searches { Id, Label, Position, max_results }
-import ./tallies { Key, Measure, Part }
+import ./sources { Part }
+import ./tallies { Key, Measure }
 
 // One device's showings.
 pub type Batch {

@@ -1,7 +1,7 @@
 import server/scenarios { Reply, kill, start }
 import ./scenes {
-  book, click, oslo_search, post_search, search_body, post_search_at, post_two_days, reader,
-  rows_of, site, with_server,
+  book, click, oslo_search, post_search, post_search_at, post_two_days, reader, rows_of,
+  search_body, site, with_server,
 }
 
 with scenarios

@@ -7,7 +7,7 @@ import server/store
 import server/verbs { Verbs }
 import ./callers { Reader }
 import ./days { Range }
-import ./figures { refuse_other_parameters, PageSize }
+import ./figures { PageSize, refuse_other_parameters }
 import ./outcomes { ByQuery, Outcomes }
 import ./state { State, database }
 import ./totals

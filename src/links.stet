@@ -5,8 +5,8 @@
 // compared if chains of links lead from each to the other. With a chain one way only, the best
 // estimate of their ratio would be zero or infinite, and with none, any ratio fits as well as
 // another.
+import ./listings { History }
 import ./searches { max_results }
-import ./tallies { History }
 
 // Lists by position have this size, and don't use index 0.
 pub const slots = max_results + 1

@@ -9,8 +9,8 @@ import ./days { Range }
 import ./figures { refuse_other_parameters, rounded }
 import ./join { Counts }
 import ./searches { Label, Position, max_results }
+import ./sources { Source }
 import ./state { database }
-import ./tallies { Source }
 import ./totals
 
 pub fn add_routes(edit router: http.Router<Text>) { router.read("GET /positions", show) }
@@ -44,7 +44,7 @@ fn show(_: Reader, request: Request, wanted: Wanted) -> Report {
 fn report(source: Source, device: Label, baseline: Position?) -> Report {
   // A position is never compared with one that this device's listings don't connect it to.
   claim every island: Set<Int> {
-    if tallies.is_island(island, source, device) {
+    if sources.is_island(island, source, device) {
       every it in result.positions {
         if it.compared_with is some(other) {
           island.has(it.position) == island.has(other)

@@ -13,13 +13,14 @@ import server/verbs { Verbs }
 import ./batch { Batches }
 import ./callers { Reader }
 import ./days { Range }
-import ./figures { refuse_other_parameters, ratio }
+import ./figures { ratio, refuse_other_parameters }
 import ./join { Counts }
 import ./outcomes { Outcomes }
 import ./scale { Scale }
 import ./searches { Label, Position }
+import ./sources { Part, Source }
 import ./state { database }
-import ./tallies { Key, Part, Source, Tallies }
+import ./tallies { Key, Tallies }
 import ./totals { Totals }
 
 pub fn add_routes(edit router: http.Router<Text>) { router.read("GET /quality", show) }

@@ -8,6 +8,7 @@ import ./days { Day, Range }
 import ./join { Counts, SearchLog }
 import ./outcomes { Group, Outcomes }
 import ./searches { Id, Label }
+import ./sources
 import ./state { State }
 import ./tallies { Key }
 
@@ -75,7 +76,7 @@ pub proof fn islands_carry_over(state: State, positions: Set<Int>, device: Label
     }
   }
 
-  claim tallies.is_island(positions, :running(state.tallies), device)
+  claim sources.is_island(positions, :running(state.tallies), device)
 }
 
 pub spec fn are_alike(a: Logs, b: Logs) -> Bool {

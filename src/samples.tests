@@ -1,7 +1,7 @@
 // Helpers that make up listings' histories.
 import ./join { Counts }
+import ./listings { Cell, History }
 import ./searches { Position }
-import ./tallies { Cell, History }
 
 // Each cell is a position, the times that the listing was shown there, and its clicks there.
 pub fn history(listing: Str, cells: [(Position, Int, Int)]) -> History {

@@ -3,7 +3,7 @@
 import ./advantage { Advantages }
 import ./links { slots }
 import ./searches { Label, Position }
-import ./tallies { Source }
+import ./sources { Source }
 
 pub type Scale {
   // The reader's choice, or else the group's top position, if any two positions can be compared.
@@ -17,7 +17,7 @@ pub spec fn Scale.has(self, position: Int) -> Bool { @advantages.get(position) i
 // Whether this device's shared listings connect each position on the scale to the baseline.
 pub spec fn Scale.is_connected(self, source: Source, device: Label) -> Bool {
   every island: Set<Int> {
-    if tallies.is_island(island, source, device) {
+    if sources.is_island(island, source, device) {
       every position: Int {
         if @has(position) {
           @baseline is some(top) and island.has(position) == island.has(top)

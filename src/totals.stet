@@ -9,8 +9,9 @@ import ./join { SearchLog }
 import ./outcomes { Group, Outcomes }
 import ./recount
 import ./searches { Id, Label }
+import ./sources { Source }
 import ./state { State }
-import ./tallies { Key, Source }
+import ./tallies { Key }
 
 pub data Totals { tallies: Source, by_ranker: outcomes.ByRanker, by_query: outcomes.ByQuery }
 

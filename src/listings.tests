@@ -1,3 +1,5 @@
+import server/store
+
 // These begin with one another, and some have the bytes that might be used to end a part of a key.
 const names: List<Label> = ["a", "a\0", "a\0b", "ab", "A"]
 const places: List<Position> = [1, 2, 10, 256, 500]
