@@ -3,8 +3,7 @@
 // sorts them into the order that a table would have.
 import ./join { Counts, SearchLog }
 import ./searches { Id, Label, Position, max_results }
-import ./sources { Part }
-import ./tallies { Key, Measure }
+import ./tallies { Key, Measure, Part, device_of }
 
 // One device's showings.
 pub type Batch {
@@ -36,27 +35,32 @@ fn Showing.counts(self) -> Counts {
 pub fn Batch.size(self) -> Size { @showings.size }
 
 // Returns what one showing adds to its tally.
-pub fn Batch.part(self, device: Label, at: Size) -> Part {
+pub fn Batch.part(self, at: Size) -> Part {
   require at < @size()
 
-  claim result == @parts(device)[at]
+  claim result == @parts()[at]
 
   it = @showings[at]
-  key: Key = (device, @listings.key_at(it.listing), Int(it.position), @rankers.key_at(it.ranker))
-  MapEntry { key, value: it.counts() }
+
+  Part {
+    listing: @listings.key_at(it.listing),
+    position: Int(it.position),
+    ranker: @rankers.key_at(it.ranker),
+    counts: it.counts(),
+  }
 }
 
-pub spec fn Batch.parts(self, device: Label) -> [Part] {
+pub spec fn Batch.parts(self) -> [Part] {
   claim result.size == @showings.size
 
-  @showings.map(it => it.part(device, @listings, @rankers))
+  @showings.map(it => it.part(@listings, @rankers))
 }
 
 // A spec needs a value for every input, but a batch has no number that's out of range.
-spec fn Showing.part(self, device: Label, listings: Map<Id, ()>, rankers: Map<Label, ()>) -> Part {
+spec fn Showing.part(self, listings: Map<Id, ()>, rankers: Map<Label, ()>) -> Part {
   listing: Id = if @listing < listings.size { listings.key_at(@listing) } else { "?" }
   ranker: Label = if @ranker < rankers.size { rankers.key_at(@ranker) } else { "?" }
-  MapEntry { key: (device, listing, Int(@position), ranker), value: @counts() }
+  Part { listing, position: Int(@position), ranker, counts: @counts() }
 }
 
 fn Batch.add(edit self, log: SearchLog) {
@@ -141,11 +145,6 @@ pub fn sort(edit batches: Batches) {
   for _, edit batch in batches { batch.sort() }
 }
 
-pub spec fn parts_on(batches: Batches, device: Label) -> [Part] {
-  batch = batches.get(device) else return []
-  batch.parts(device)
-}
-
 // What the searches that were added come to, for one tally.
 pub spec fn count(batches: Batches, key: Key, measure: Measure) -> Int {
   batch = batches.get(key.0) else return 0
@@ -153,5 +152,5 @@ pub spec fn count(batches: Batches, key: Key, measure: Measure) -> Int {
 }
 
 spec fn Batch.count(self, key: Key, measure: Measure) -> Int {
-  @parts(key.0).sum(it => if it.key == key { measure.of(it.value) } else { 0 })
+  @parts().sum(it => if it.key(device_of(key)) == key { measure.of(it.counts) } else { 0 })
 }

@@ -41,10 +41,11 @@ test "a batch has the tallies of counting one search at a time, in the same orde
   var rows = List<(Key, Counts)>()
   for device in batches.keys().sorted() {
     for at in 0..batches[device].size() {
-      part = batches[device].part(device, at)
-      if rows.last()?.0 != part.key { rows.push((part.key, Counts {})) }
+      part = batches[device].part(at)
+      key: Key = (device, part.listing, part.position, part.ranker)
+      if rows.last()?.0 != key { rows.push((key, Counts {})) }
       edit total = rows[rows.size - 1].1
-      total = total.plus(part.value)
+      total = total.plus(part.counts)
     }
   }
 

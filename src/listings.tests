@@ -1,4 +1,5 @@
 import server/store
+import ./tallies { Tallies }
 
 // These begin with one another, and some have the bytes that might be used to end a part of a key.
 const names: List<Label> = ["a", "a\0", "a\0b", "ab", "A"]

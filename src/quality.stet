@@ -10,17 +10,16 @@ import json { Json }
 import time { Date }
 import server/http { Request }
 import server/verbs { Verbs }
-import ./batch { Batches }
 import ./callers { Reader }
 import ./days { Range }
 import ./figures { ratio, refuse_other_parameters }
 import ./join { Counts }
 import ./outcomes { Outcomes }
 import ./scale { Scale }
-import ./searches { Label, Position }
-import ./sources { Part, Source }
+import ./searches { Id, Label, Position }
+import ./sources { Source }
 import ./state { database }
-import ./tallies { Key, Tallies }
+import ./tallies { Part }
 import ./totals { Totals }
 
 pub fn add_routes(edit router: http.Router<Text>) { router.read("GET /quality", show) }
@@ -165,68 +164,21 @@ fn click_rate(counts: Counts) -> F64 { F64(counts.clicks) / F64(counts.shown) }
 pub fn sums_by_ranker(source: Source, device: Label, scale: Scale) -> Map<Text, Sums> {
   claim are_sums_of(result, source, device, scale)
 
-  match source {
-    :running(table) => sums_in_table(table, device, scale)
-    :counted(batches) => sums_in_batch(batches, device, scale)
-  }
-}
-
-fn sums_in_batch(batches: Batches, device: Label, scale: Scale) -> Map<Text, Sums> {
-  claim are_sums_of(result, :counted(batches), device, scale)
-
   var found = Map<Text, Sums>()
-  own = batches.get(device) else return found
-  for at in 0..own.size() {
+  for part in source.walk(device) {
+    invariant every it in _rest.remaining() { source.has(it.key(device)) }
     invariant every name: Label {
-      (found.get(name) else Sums {}).on_scale.clicks
-        == clicks_used(own.parts(device)[..at], device, name, scale)
+      (found.get(name) else Sums {}).on_scale.clicks + clicks_used(_rest.remaining(), name, scale)
+        == clicks_used(source.parts(device), name, scale)
     }
 
     invariant every name: Label {
-      has_tally_to_use(:counted(batches), device, name, scale)
+      has_tally_to_use(source, device, name, scale)
         or (found.get(name) else Sums {}).is_unadjusted()
     }
 
-    part = own.part(device, at)
-    prove batch.count(batches, part.key, :shown) > 0
-    (_, _, position, ranker) = part.key
-    found.get_or_insert(ranker, Sums {}).add(position, part.value, scale)
-  }
-
-  found
-}
-
-fn sums_in_table(table: Tallies, device: Label, scale: Scale) -> Map<Text, Sums> {
-  claim are_sums_of(result, :running(table), device, scale)
-
-  var found = Map<Text, Sums>()
-  spec var unread = table.contents()
-  for tally in table.all().under(device) {
-    invariant every key: Key {
-      _rest.rows_left().get(key) == if key.0 == device { unread.get(key) } else { none }
-    }
-
-    invariant every key: Key {
-      if unread.has(key) { table.row(key) is not none }
-    }
-
-    invariant every name: Label {
-      (found.get(name) else Sums {}).on_scale.clicks
-          + clicks_used(unread.entry_list(), device, name, scale)
-        == clicks_used(table.contents().entry_list(), device, name, scale)
-    }
-
-    invariant every name: Label {
-      has_tally_to_use(:running(table), device, name, scale)
-        or (found.get(name) else Sums {}).is_unadjusted()
-    }
-
-    (_, _, position, ranker) = tally.key()
-    found.get_or_insert(ranker, Sums {}).add(position, tally.value(), scale)
-
-    prove unread.get(tally.key()) == tally.value() and tally.key().0 == device
-    proof take_one_tally(unread, tally.key(), tally.value(), device, scale)
-    spec unread = unread.without(tally.key())
+    prove source.has(part.key(device))
+    found.get_or_insert(part.ranker, Sums {}).add(part.position, part.counts, scale)
   }
 
   found
@@ -270,44 +222,28 @@ spec fn Row.is_made_from(self, source: Source) -> Bool {
 spec fn Row.is_on(self, scale: Scale, source: Source) -> Bool {
   has_figure = @adjusted_dcg is not none or @adjusted_mean_position is not none
   @baseline_position == scale.baseline
-    and @adjusted_clicks == clicks_used(source.parts(@device), @device, @ranker, scale)
+    and @adjusted_clicks == clicks_used(source.parts(@device), @ranker, scale)
     and (not has_figure or has_tally_to_use(source, @device, @ranker, scale))
 }
 
 spec fn are_sums_of(sums: Map<Text, Sums>, source: Source, device: Label, scale: Scale) -> Bool {
   every ranker: Label {
     own = sums.get(ranker) else Sums {}
-    own.on_scale.clicks == clicks_used(source.parts(device), device, ranker, scale)
+    own.on_scale.clicks == clicks_used(source.parts(device), ranker, scale)
       and (has_tally_to_use(source, device, ranker, scale) or own.is_unadjusted())
   }
 }
 
 spec fn Sums.is_unadjusted(self) -> Bool { @on_scale.shown == 0 and @on_scale.clicks == 0 }
 
-spec fn is_used(key: Key, device: Label, ranker: Label, scale: Scale) -> Bool {
-  key.0 == device and key.3 == ranker and scale.has(key.2)
-}
-
 spec fn has_tally_to_use(source: Source, device: Label, ranker: Label, scale: Scale) -> Bool {
-  any key: Key { source.has(key) and is_used(key, device, ranker, scale) }
-}
-
-spec fn clicks_used(parts: [Part], device: Label, ranker: Label, scale: Scale) -> Int {
-  parts.sum(it => if is_used(it.key, device, ranker, scale) { it.value.clicks } else { 0 })
-}
-
-proof fn take_one_tally(
-  rows: SpecMap<Key, Counts>,
-  key: Key,
-  counts: Counts,
-  device: Label,
-  scale: Scale,
-) {
-  require rows.get(key) == counts
-
-  claim every ranker: Label {
-    taken = if is_used(key, device, ranker, scale) { counts.clicks } else { 0 }
-    clicks_used(rows.entry_list(), device, ranker, scale)
-      == clicks_used(rows.without(key).entry_list(), device, ranker, scale) + taken
+  any listing: Id {
+    any position: Position {
+      source.has((device, listing, position, ranker)) and scale.has(position)
+    }
   }
+}
+
+spec fn clicks_used(parts: [Part], ranker: Label, scale: Scale) -> Int {
+  parts.sum(it => if it.ranker == ranker and scale.has(it.position) { it.counts.clicks } else { 0 })
 }

@@ -7,6 +7,21 @@ import ./searches { Id, Label, Position }
 pub type Tallies = store.Table<Key, Counts>
 pub type Key = (Label, Id, Position, Label)
 
+pub spec fn device_of(key: Key) -> Label {
+  (device, _, _, _) = key
+  device
+}
+
+// One of a device's tallies, or a part of one.
+pub data Part { listing: Id, position: Position, ranker: Label, counts: Counts }
+
+pub fn Part.of(take key: Key, counts: Counts) -> Part {
+  (_, listing, position, ranker) = take key
+  Part { listing, position, ranker, counts }
+}
+
+pub spec fn Part.key(self, device: Label) -> Key { (device, @listing, @position, @ranker) }
+
 // Adds whatever counts in a search's log now and didn't before.
 pub fn count_change(edit tallies: Tallies, was: SearchLog, now: SearchLog) {
   proved require now.extends(was)
