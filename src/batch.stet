@@ -104,9 +104,13 @@ fn Batch.sort(edit self) {
     every measure: Measure { @count(key, measure) == (old self).count(key, measure) }
   }
 
+  // Sorting millions of showings by one Int is much faster than comparing their names. So that Int
+  // has three digits: the listing's rank, the position and the ranker's rank. Each of the last two
+  // is less than its base, so it never carries, and no two keys get the same number.
   (listings, rankers) = (ranks(@listings.keys()), ranks(@rankers.keys()))
   @showings.sort_by_int(it => {
-    (listings[it.listing] * max_results + Int(it.position)) * rankers.size + rankers[it.ranker]
+    cell = listings[it.listing] * max_results + (Int(it.position) - 1)
+    cell * rankers.size + rankers[it.ranker]
   })
 }
 
