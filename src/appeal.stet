@@ -6,14 +6,13 @@ import server/http { Request }
 import server/verbs { Verbs }
 import ./advantage
 import ./callers { Reader }
-import ./days { Range }
-import ./figures { PageSize, ratio, refuse_other_parameters }
+import ./figures { ratio }
+import ./reports { PageSize }
 import ./join { Counts }
 import ./listings { Cell, History }
 import ./scale { Scale }
 import ./searches { Id, Label, Position }
 import ./sources { Source }
-import ./state { database }
 import ./totals
 
 pub fn add_routes(edit router: http.Router<Text>) { router.read("GET /appeal", show) }
@@ -47,11 +46,7 @@ data Report { baseline_position: Size?, total: Int, listings: List<Row> }
 Report is Json { writes_null = true }
 
 fn show(_: Reader, request: Request, wanted: Wanted) -> Report {
-  refuse_other_parameters(request, [
-    "device", "since", "until", "baseline", "ranker", "listing", "min_shown", "offset", "limit",
-  ])
-  range = Range.between(wanted.since, wanted.until)
-  database.read(request, state => {
+  reports.answer<Wanted, Report>(request, wanted.since, wanted.until, (state, range) => {
     report(totals.in_range(state, range, device => device == wanted.device).tallies, wanted)
   })
 }
@@ -89,7 +84,7 @@ fn ranked(histories: [History], scale: Scale, wanted: Wanted) -> Report {
 
   // Ties stay in the order of their ids.
   rows.sort_by(it => (it.appeal is none, -(it.appeal else 0.0)))
-  page = rows[min(wanted.offset, rows.size)..].first_items(wanted.limit)
+  page = reports.page(rows, wanted.offset, wanted.limit)
   Report { baseline_position: scale.baseline, total: rows.size, listings: page }
 }
 

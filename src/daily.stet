@@ -7,13 +7,13 @@ import server/http { Request }
 import server/verbs { Verbs }
 import ./callers { Reader }
 import ./days { Day, Range }
-import ./figures { PageSize, refuse_other_parameters }
+import ./reports { PageSize }
 import ./join { Counts, SearchLog }
 import ./outcomes { Outcomes }
 import ./quality { Sums }
 import ./scale { Scale }
 import ./searches { Id, Label, Position }
-import ./state { State, database }
+import ./state { State }
 import ./totals
 
 pub fn add_routes(edit router: http.Router<Text>) { router.read("GET /daily", show) }
@@ -33,9 +33,9 @@ Row is Json { writes_null = true }
 data Report is Json { total: Int, days: List<Row> }
 
 fn show(_: Reader, request: Request, wanted: Wanted) -> Report {
-  refuse_other_parameters(request, ["device", "since", "until", "ranker", "offset", "limit"])
-  range = Range.between(wanted.since, wanted.until)
-  database.read(request, state => report(state, range, wanted))
+  reports.answer<Wanted, Report>(request, wanted.since, wanted.until, (state, range) => {
+    report(state, range, wanted)
+  })
 }
 
 fn report(state: State, range: Range, wanted: Wanted) -> Report {
@@ -56,7 +56,7 @@ fn report(state: State, range: Range, wanted: Wanted) -> Report {
     .filter(((_, ranker)) => (wanted.ranker else ranker) == ranker)
     .sorted_by(((day, ranker)) => (day?.day_number() else Int.max_value(), ranker[..]))
 
-  page = chosen[min(wanted.offset, chosen.size)..].first_items(wanted.limit)
+  page = reports.page(chosen, wanted.offset, wanted.limit)
   rows = page.map(((day, ranker)) => {
     group = groups[(day, ranker)]
     var sums = Sums {}

@@ -7,9 +7,9 @@ import server/store
 import server/verbs { Verbs }
 import ./callers { Reader }
 import ./days { Range }
-import ./figures { PageSize, refuse_other_parameters }
+import ./reports { PageSize }
 import ./outcomes { ByQuery, Outcomes }
-import ./state { State, database }
+import ./state { State }
 import ./totals
 
 pub fn add_routes(edit router: http.Router<Text>) { router.read("GET /dead-ends", show) }
@@ -32,27 +32,30 @@ data Report { queries: List<Row>, next: Text? }
 Report is Json { writes_null = true }
 
 fn show(_: Reader, request: Request, wanted: Wanted) -> Report {
-  refuse_other_parameters(request, ["since", "until", "min_times", "min_percent", "from", "limit"])
-  range = Range.between(wanted.since, wanted.until)
-  database.read(request, state => {
-    check_cursor(wanted.from, state)
-    by_query = totals.in_range(state, range, needs_tallies: _ => false).by_query
-    repeated = by_query.all_by(it => it.worst_first).through(-wanted.min_times)
-    page = repeated.page(wanted.from, wanted.limit, (query, ended) => {
-      if ended.dead_ends * 100 < ended.searches * wanted.min_percent { return none }
-      some(Row {
-        query,
-        searches: ended.searches,
-        dead_ends: ended.dead_ends,
-        nothing_displayed: ended.nothing_displayed,
-      })
-    })
-
-    Report { queries: page.items, next: page.next }
+  reports.answer<Wanted, Report>(request, wanted.since, wanted.until, (state, range) => {
+    report(state, range, wanted)
   })
 }
 
-// The store gives the first page for a cursor that it doesn't know, so a date would pass unnoticed.
+fn report(state: State, range: Range, wanted: Wanted) -> Report {
+  check_cursor(wanted.from, state)
+  by_query = totals.in_range(state, range, needs_tallies: _ => false).by_query
+  repeated = by_query.all_by(it => it.worst_first).through(-wanted.min_times)
+  page = repeated.page(wanted.from, wanted.limit, (query, ended) => {
+    if ended.dead_ends * 100 < ended.searches * wanted.min_percent { return none }
+    some(Row {
+      query,
+      searches: ended.searches,
+      dead_ends: ended.dead_ends,
+      nothing_displayed: ended.nothing_displayed,
+    })
+  })
+
+  Report { queries: page.items, next: page.next }
+}
+
+// The store gives the first page for any text that it can't read as a cursor. So a damaged `next`,
+// or anything else that was sent as `from` by mistake, would pass unnoticed.
 fn check_cursor(from: Str, state: State) {
   // With a range, a page's next is from a new table, and otherwise it's from the saved one.
   if from.is_empty() or is_cursor(from, store.Table()) or is_cursor(from, state.by_query) { return }

@@ -1,20 +1,4 @@
-// What the reports have in common.
-import error
-import url
-import server/http { Request }
-
-// The library ignores a parameter that a route doesn't take. But then a slip, such as `to` for
-// `until`, would give a report on all days that passes for one on a range.
-pub fn refuse_other_parameters(request: Request, taken: [Str]) {
-  (_, query) = request.target().cut('?')
-  for parameter in url.parse_query(query else "") {
-    if not taken.has(parameter.name) {
-      fail error.with_field(error.bad_request("isn't a parameter of this report"), parameter.name)
-    }
-  }
-}
-
-pub type PageSize = Int where 1 <= it <= 1000
+// Rounds the figures that the reports give.
 
 // Rounds a figure that isn't negative to six significant digits.
 pub fn rounded(figure: F64) -> F64 {

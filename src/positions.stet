@@ -5,12 +5,11 @@ import server/http { Request }
 import server/verbs { Verbs }
 import ./advantage { Estimate, Evidence, Obstacle }
 import ./callers { Reader }
-import ./days { Range }
-import ./figures { refuse_other_parameters, rounded }
+import ./figures { rounded }
+import ./reports
 import ./join { Counts }
 import ./searches { Label, Position, max_results }
 import ./sources { Source }
-import ./state { database }
 import ./totals
 
 pub fn add_routes(edit router: http.Router<Text>) { router.read("GET /positions", show) }
@@ -33,9 +32,7 @@ Row is Json { writes_null = true }
 data Report is Json { positions: List<Row> }
 
 fn show(_: Reader, request: Request, wanted: Wanted) -> Report {
-  refuse_other_parameters(request, ["device", "since", "until", "baseline"])
-  range = Range.between(wanted.since, wanted.until)
-  database.read(request, state => {
+  reports.answer<Wanted, Report>(request, wanted.since, wanted.until, (state, range) => {
     counted = totals.in_range(state, range, device => device == wanted.device)
     report(counted.tallies, wanted.device, wanted.baseline)
   })

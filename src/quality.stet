@@ -11,14 +11,13 @@ import time { Date }
 import server/http { Request }
 import server/verbs { Verbs }
 import ./callers { Reader }
-import ./days { Range }
-import ./figures { ratio, refuse_other_parameters }
+import ./figures { ratio }
+import ./reports
 import ./join { Counts }
 import ./outcomes { Outcomes }
 import ./scale { Scale }
 import ./searches { Id, Label, Position }
 import ./sources { Source }
-import ./state { database }
 import ./tallies { Part }
 import ./totals { Totals }
 
@@ -46,9 +45,7 @@ pub Row is Json { writes_null = true }
 data Report is Json { rankers: List<Row> }
 
 fn show(_: Reader, request: Request, wanted: Wanted) -> Report {
-  refuse_other_parameters(request, ["device", "since", "until", "ranker"])
-  range = Range.between(wanted.since, wanted.until)
-  database.read(request, state => {
+  reports.answer<Wanted, Report>(request, wanted.since, wanted.until, (state, range) => {
     report(totals.in_range(state, range, device => (wanted.device else device) == device), wanted)
   })
 }
