@@ -8,11 +8,10 @@ import server/verbs { Verbs }
 import ./callers { Reader }
 import ./days { Day, Range }
 import ./reports { PageSize }
-import ./join { Counts, SearchLog }
-import ./outcomes { Outcomes }
-import ./quality { Sums }
-import ./scale { Scale }
-import ./searches { Id, Label, Position }
+import ./join { SearchLog }
+import ./reports { PageSize }
+import ./scoring { Sample, Scorer, Scores }
+import ./searches { Id, Label }
 import ./state { State }
 import ./totals
 
@@ -27,7 +26,7 @@ data Wanted is http.Query {
   limit: PageSize = 100,
 }
 
-data Row { day: Day?, figures: Flat<quality.Row> }
+data Row { day: Day?, scores: Flat<Scores> }
 Row is Json { writes_null = true }
 
 data Report is Json { total: Int, days: List<Row> }
@@ -40,28 +39,21 @@ fn show(_: Reader, request: Request, wanted: Wanted) -> Report {
 
 fn report(state: State, range: Range, wanted: Wanted) -> Report {
   device = wanted.device
-  var groups = Groups()
-  counted = totals.in_range(state, range, it => it == device, log => add(edit groups, log, device))
+  var samples = Samples()
+  counted = totals.in_range(state, range, it => it == device, log => add(edit samples, log, device))
   if range.is_everything() {
     for id in ids_of_all_searches(state) {
-      add(edit groups, state.logs.get(id) else panic("a search that's listed is saved"), device)
+      add(edit samples, state.logs.get(id) else panic("a search that's listed is saved"), device)
     }
   }
 
-  scale = Scale.on_device(counted.tallies, device)
-  traffic =
-    quality.traffic_on(counted, device, quality.sums_by_ranker(counted.tallies, device, scale))
-
-  chosen = groups.keys()
+  scorer = Scorer(counted, device)
+  chosen = samples.keys()
     .filter(((_, ranker)) => (wanted.ranker else ranker) == ranker)
     .sorted_by(((day, ranker)) => (day?.day_number() else Int.max_value(), ranker[..]))
 
-  page = reports.page(chosen, wanted.offset, wanted.limit)
-  rows = page.map(((day, ranker)) => {
-    group = groups[(day, ranker)]
-    var sums = Sums {}
-    for position, counts in group.by_position { sums.add(position, counts, scale) }
-    Row { day, figures: Flat(quality.row(device, ranker, group.ended, sums, traffic, scale)) }
+  rows = reports.page(chosen, wanted.offset, wanted.limit).map(((day, ranker)) => {
+    Row { day, scores: Flat(scorer.of_sample(ranker, samples[(day, ranker)])) }
   })
 
   Report { total: chosen.size, days: rows }
@@ -77,18 +69,11 @@ fn ids_of_all_searches(state: State) -> List<Id> {
   state.by_day.all().keys().map(key => key.1).sorted()
 }
 
-// One ranker's searches on one day, or its undated ones.
-type Group { ended: Outcomes = Outcomes {}, by_position: Map<Position, Counts> = Map() }
-type Groups = Map<(Day?, Label), Group>
+// By day and ranker. A ranker's undated searches are a sample too.
+type Samples = Map<(Day?, Label), Sample>
 
-fn add(edit groups: Groups, log: SearchLog, device: Label) {
+fn add(edit samples: Samples, log: SearchLog, device: Label) {
   search = log.search else return
   if search.device != device { return }
-
-  edit group = groups.get_or_insert((search.day, search.ranker), Group {})
-  group.ended = group.ended.replacing(Outcomes {}, outcomes.of_log(log))
-  for at, listing in search.results {
-    counts = log.counts_for(listing)
-    if counts.shown > 0 { quality.add_at(edit group.by_position, at + 1, counts) }
-  }
+  samples.get_or_insert((search.day, search.ranker), Sample()).add(log)
 }
