@@ -1,7 +1,7 @@
 // Checks a change to the stored data as it's made: each total has to move by just what the changed
 // searches owe it. This reads only the rows that changed, and takes it that searches only grow.
 import ./join { Counts, SearchLog }
-import ./outcomes { Group, Outcomes }
+import ./outcomes { Cohort, Outcomes }
 import ./state { State }
 import ./tallies { Key }
 
@@ -44,7 +44,7 @@ pub fn tallies_follow(before: State, after: State) -> Bool {
 }
 
 pub fn outcomes_follow(before: State, after: State) -> Bool {
-  var owed = Map<Group, Outcomes>()
+  var owed = Map<Cohort, Outcomes>()
   _ = after.logs.all_changes(before.logs, (_, was, now) => {
     log = now else return true
     search = log.search else return true
@@ -67,7 +67,7 @@ pub fn outcomes_follow(before: State, after: State) -> Bool {
   owed.all((_, left) => left == Outcomes {})
 }
 
-fn move(edit owed: Map<Group, Outcomes>, group: Group, from: Outcomes?, to: Outcomes?) {
-  edit left = owed.get_or_insert(group, Outcomes {})
+fn move(edit owed: Map<Cohort, Outcomes>, cohort: Cohort, from: Outcomes?, to: Outcomes?) {
+  edit left = owed.get_or_insert(cohort, Outcomes {})
   left = left.replacing(from else Outcomes {}, to else Outcomes {})
 }

@@ -107,11 +107,11 @@ pub fn count_change(
 }
 
 // The searches that one row of outcomes is about.
-pub type Group = ranker(Label, Label) | query(Text)
+pub type Cohort = ranker(Label, Label) | query(Text)
 
-pub spec fn part_in(group: Group, log: SearchLog) -> Outcomes {
+pub spec fn part_in(cohort: Cohort, log: SearchLog) -> Outcomes {
   search = log.search else return Outcomes {}
-  is_member = match group {
+  is_member = match cohort {
     :ranker(device, ranker) => search.device == device and search.ranker == ranker
     :query(query) => search.query == query
   }
@@ -122,12 +122,12 @@ pub spec fn part_in(group: Group, log: SearchLog) -> Outcomes {
 pub spec fn has_moved(
   after: Outcomes?,
   before: Outcomes?,
-  group: Group,
+  cohort: Cohort,
   was: SearchLog,
   now: SearchLog,
 ) -> Bool {
   (first, last) = (before else Outcomes {}, after else Outcomes {})
-  (removed, added) = (part_in(group, was), part_in(group, now))
+  (removed, added) = (part_in(cohort, was), part_in(cohort, now))
   (after is none) == (before is none and added == removed)
     and last.searches == first.searches - removed.searches + added.searches
     and last.nothing_displayed

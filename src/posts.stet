@@ -84,7 +84,7 @@ pub spec fn make_up_log(posts: [Post], id: Id, log: SearchLog) -> Bool {
 pub proof fn order_is_ignored(a: State, posts_a: [Post], b: State, posts_b: [Post]) {
   require recount.agrees_with(a), make_up(posts_a, a)
   require recount.agrees_with(b), make_up(posts_b, b)
-  require are_among(posts_a, posts_b), are_among(posts_b, posts_a)
+  require is_subset(posts_a, posts_b), is_subset(posts_b, posts_a)
 
   claim recount.are_alike(a.logs, b.logs)
   claim recount.have_the_same_totals(a, b)
@@ -104,6 +104,6 @@ pub proof fn order_is_ignored(a: State, posts_a: [Post], b: State, posts_b: [Pos
   recount.logs_decide_totals(a, b)
 }
 
-pub spec fn are_among(posts: [Post], others: [Post]) -> Bool {
+pub spec fn is_subset(posts: [Post], others: [Post]) -> Bool {
   every post in posts { others.has(post) }
 }

@@ -6,7 +6,7 @@ import time { DayNumber }
 import server/store
 import ./days { Day, Range }
 import ./join { Counts, SearchLog }
-import ./outcomes { Group, Outcomes }
+import ./outcomes { Cohort, Outcomes }
 import ./searches { Id, Label }
 import ./sources
 import ./state { State }
@@ -48,19 +48,19 @@ pub spec fn was_displayed(logs: Logs, key: Key) -> Bool {
   }
 }
 
-pub spec fn is_total(row: Outcomes?, logs: Logs, group: Group) -> Bool {
+pub spec fn is_total(row: Outcomes?, logs: Logs, cohort: Cohort) -> Bool {
   ended = row else Outcomes {}
-  (row is not none) == was_searched(logs, group)
-    and ended.searches == logs.sum(log => outcomes.part_in(group, log).searches)
-    and ended.nothing_displayed == logs.sum(log => outcomes.part_in(group, log).nothing_displayed)
-    and ended.with_click == logs.sum(log => outcomes.part_in(group, log).with_click)
-    and ended.with_booking == logs.sum(log => outcomes.part_in(group, log).with_booking)
-    and ended.dead_ends == logs.sum(log => outcomes.part_in(group, log).dead_ends)
+  (row is not none) == was_searched(logs, cohort)
+    and ended.searches == logs.sum(log => outcomes.part_in(cohort, log).searches)
+    and ended.nothing_displayed == logs.sum(log => outcomes.part_in(cohort, log).nothing_displayed)
+    and ended.with_click == logs.sum(log => outcomes.part_in(cohort, log).with_click)
+    and ended.with_booking == logs.sum(log => outcomes.part_in(cohort, log).with_booking)
+    and ended.dead_ends == logs.sum(log => outcomes.part_in(cohort, log).dead_ends)
 }
 
-spec fn was_searched(logs: Logs, group: Group) -> Bool {
+spec fn was_searched(logs: Logs, cohort: Cohort) -> Bool {
   any id: Id {
-    logs.row(id) is some(log) and outcomes.part_in(group, log).searches > 0
+    logs.row(id) is some(log) and outcomes.part_in(cohort, log).searches > 0
   }
 }
 

@@ -6,7 +6,7 @@ import server/store
 import ./batch { Batches }
 import ./days { Range }
 import ./join { SearchLog }
-import ./outcomes { Group, Outcomes }
+import ./outcomes { Cohort, Outcomes }
 import ./recount
 import ./searches { Id, Label }
 import ./sources { Source }

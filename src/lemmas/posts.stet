@@ -3,7 +3,7 @@ part of posts
 
 proof fn make_up_one_log(posts_a: [Post], posts_b: [Post], id: Id, a: SearchLog, b: SearchLog) {
   require make_up_log(posts_a, id, a), make_up_log(posts_b, id, b)
-  require are_among(posts_a, posts_b), are_among(posts_b, posts_a)
+  require is_subset(posts_a, posts_b), is_subset(posts_b, posts_a)
 
   claim a == b
 

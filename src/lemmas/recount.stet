@@ -72,18 +72,18 @@ proof fn total_follows(
   id: Id,
   first: Outcomes?,
   last: Outcomes?,
-  group: Group,
+  cohort: Cohort,
 ) {
   spec was = before.row(id) else SearchLog {}
   spec now = after.row(id) else SearchLog {}
 
   require after.differs_only_at(before, id), now.extends(was)
-  require is_total(first, before, group), outcomes.has_moved(last, first, group, was, now)
+  require is_total(first, before, cohort), outcomes.has_moved(last, first, cohort, was, now)
 
-  claim is_total(last, after, group)
+  claim is_total(last, after, cohort)
 
-  prove was_searched(after, group)
-    == (was_searched(before, group) or outcomes.part_in(group, now).searches > 0)
+  prove was_searched(after, cohort)
+    == (was_searched(before, cohort) or outcomes.part_in(cohort, now).searches > 0)
 }
 
 pub proof fn logs_decide_totals(a: State, b: State) {
@@ -119,23 +119,23 @@ proof fn same_tally(a: Logs, b: Logs, row_a: Counts?, row_b: Counts?, key: Key) 
   same_sum(a, b, log => tallies.part_in(key, log).bookings)
 }
 
-proof fn same_total(a: Logs, b: Logs, row_a: Outcomes?, row_b: Outcomes?, group: Group) {
-  require are_alike(a, b), is_total(row_a, a, group), is_total(row_b, b, group)
+proof fn same_total(a: Logs, b: Logs, row_a: Outcomes?, row_b: Outcomes?, cohort: Cohort) {
+  require are_alike(a, b), is_total(row_a, a, cohort), is_total(row_b, b, cohort)
 
   claim row_a == row_b
 
   prove every id: Id {
-    outcomes.part_in(group, a.row(id) else SearchLog {})
-      == outcomes.part_in(group, b.row(id) else SearchLog {})
+    outcomes.part_in(cohort, a.row(id) else SearchLog {})
+      == outcomes.part_in(cohort, b.row(id) else SearchLog {})
   }
 
-  prove was_searched(a, group) == was_searched(b, group)
+  prove was_searched(a, cohort) == was_searched(b, cohort)
 
-  same_sum(a, b, log => outcomes.part_in(group, log).searches)
-  same_sum(a, b, log => outcomes.part_in(group, log).nothing_displayed)
-  same_sum(a, b, log => outcomes.part_in(group, log).with_click)
-  same_sum(a, b, log => outcomes.part_in(group, log).with_booking)
-  same_sum(a, b, log => outcomes.part_in(group, log).dead_ends)
+  same_sum(a, b, log => outcomes.part_in(cohort, log).searches)
+  same_sum(a, b, log => outcomes.part_in(cohort, log).nothing_displayed)
+  same_sum(a, b, log => outcomes.part_in(cohort, log).with_click)
+  same_sum(a, b, log => outcomes.part_in(cohort, log).with_booking)
+  same_sum(a, b, log => outcomes.part_in(cohort, log).dead_ends)
 }
 
 proof fn same_sum(a: Logs, b: Logs, amount: pure fn(SearchLog) -> Int) {

@@ -32,17 +32,17 @@ spec fn outcomes_add_up(
     and (every query: Text { is_sum(by_query.row(query), counted, :query(query)) })
 }
 
-spec fn is_sum(row: Outcomes?, counted: Counted, group: Group) -> Bool {
+spec fn is_sum(row: Outcomes?, counted: Counted, cohort: Cohort) -> Bool {
   ended = row else Outcomes {}
   ended.searches >= 0
     and (row is not none) == (ended.searches > 0)
-    and ended.searches == recount.sum_of(counted, log => outcomes.part_in(group, log).searches)
+    and ended.searches == recount.sum_of(counted, log => outcomes.part_in(cohort, log).searches)
     and ended.nothing_displayed
-      == recount.sum_of(counted, log => outcomes.part_in(group, log).nothing_displayed)
-    and ended.with_click == recount.sum_of(counted, log => outcomes.part_in(group, log).with_click)
+      == recount.sum_of(counted, log => outcomes.part_in(cohort, log).nothing_displayed)
+    and ended.with_click == recount.sum_of(counted, log => outcomes.part_in(cohort, log).with_click)
     and ended.with_booking
-      == recount.sum_of(counted, log => outcomes.part_in(group, log).with_booking)
-    and ended.dead_ends == recount.sum_of(counted, log => outcomes.part_in(group, log).dead_ends)
+      == recount.sum_of(counted, log => outcomes.part_in(cohort, log).with_booking)
+    and ended.dead_ends == recount.sum_of(counted, log => outcomes.part_in(cohort, log).dead_ends)
 }
 
 spec fn batch_adds_up(
@@ -119,24 +119,24 @@ proof fn same_total(
   logs: recount.Logs,
   row: Outcomes?,
   saved: Outcomes?,
-  group: Group,
+  cohort: Cohort,
 ) {
   require are_alike(counted, logs),
-    is_sum(row, counted, group),
-    recount.is_total(saved, logs, group)
+    is_sum(row, counted, cohort),
+    recount.is_total(saved, logs, cohort)
 
   claim row == saved
 
   prove every id: Id {
-    outcomes.part_in(group, logs.row(id) else SearchLog {})
-      == outcomes.part_in(group, counted.get(id) else SearchLog {})
+    outcomes.part_in(cohort, logs.row(id) else SearchLog {})
+      == outcomes.part_in(cohort, counted.get(id) else SearchLog {})
   }
 
-  same_sum(counted, logs, log => outcomes.part_in(group, log).searches)
-  same_sum(counted, logs, log => outcomes.part_in(group, log).nothing_displayed)
-  same_sum(counted, logs, log => outcomes.part_in(group, log).with_click)
-  same_sum(counted, logs, log => outcomes.part_in(group, log).with_booking)
-  same_sum(counted, logs, log => outcomes.part_in(group, log).dead_ends)
+  same_sum(counted, logs, log => outcomes.part_in(cohort, log).searches)
+  same_sum(counted, logs, log => outcomes.part_in(cohort, log).nothing_displayed)
+  same_sum(counted, logs, log => outcomes.part_in(cohort, log).with_click)
+  same_sum(counted, logs, log => outcomes.part_in(cohort, log).with_booking)
+  same_sum(counted, logs, log => outcomes.part_in(cohort, log).dead_ends)
 }
 
 proof fn same_sum(counted: Counted, logs: recount.Logs, amount: pure fn(SearchLog) -> Int) {
