@@ -7,9 +7,9 @@ import server/verbs { Verbs }
 import ./advantage
 import ./callers { Reader }
 import ./figures { ratio }
-import ./reports { PageSize }
 import ./join { Counts }
 import ./listings { Cell, History }
+import ./reports { PageSize }
 import ./scale { Scale }
 import ./searches { Id, Label, Position }
 import ./sources { Source }

@@ -49,13 +49,13 @@ pub fn outcomes_follow(before: State, after: State) -> Bool {
     log = now else return true
     search = log.search else return true
     (first, last) = (was.map(it => outcomes.of_log(it)), outcomes.of_log(log))
-    move(edit owed, :ranker(search.device, search.ranker), first, last)
+    move(edit owed, :ranker((search.device, search.ranker)), first, last)
     move(edit owed, :query(search.query), first, last)
     true
   })
 
-  _ = after.by_ranker.all_changes(before.by_ranker, ((device, ranker), was, now) => {
-    move(edit owed, :ranker(device, ranker), from: now, to: was)
+  _ = after.by_ranker.all_changes(before.by_ranker, (key, was, now) => {
+    move(edit owed, :ranker(key), from: now, to: was)
     true
   })
 

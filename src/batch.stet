@@ -3,7 +3,7 @@
 // sorts them into the order that a table would have.
 import ./join { Counts, SearchLog }
 import ./searches { Id, Label, Position, max_results }
-import ./tallies { Key, Measure, Part, device_of }
+import ./tallies { Key, Measure, Part, device_of, position_of }
 
 // One device's showings.
 pub type Batch {
@@ -66,7 +66,7 @@ spec fn Showing.part(self, listings: Map<Id, ()>, rankers: Map<Label, ()>) -> Pa
 fn Batch.add(edit self, log: SearchLog) {
   claim every key: Key {
     every measure: Measure {
-      if log.search?.device == key.0 {
+      if log.search?.device == device_of(key) {
         @count(key, measure)
           == (old self).count(key, measure) + measure.of(tallies.part_in(key, log))
       }
@@ -79,8 +79,8 @@ fn Batch.add(edit self, log: SearchLog) {
     invariant every it in @showings { it.listing < @listings.size and it.ranker < @rankers.size }
     invariant every key: Key {
       every measure: Measure {
-        added = if key.2 <= at { measure.of(tallies.part_in(key, log)) } else { 0 }
-        if key.0 == search.device {
+        added = if position_of(key) <= at { measure.of(tallies.part_in(key, log)) } else { 0 }
+        if device_of(key) == search.device {
           @count(key, measure) == (old self).count(key, measure) + added
         }
       }
@@ -151,7 +151,7 @@ pub fn sort(edit batches: Batches) {
 
 // What the searches that were added come to, for one tally.
 pub spec fn count(batches: Batches, key: Key, measure: Measure) -> Int {
-  batch = batches.get(key.0) else return 0
+  batch = batches.get(device_of(key)) else return 0
   batch.count(key, measure)
 }
 

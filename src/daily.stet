@@ -7,8 +7,8 @@ import server/http { Request }
 import server/verbs { Verbs }
 import ./callers { Reader }
 import ./days { Day, Range }
-import ./reports { PageSize }
 import ./join { SearchLog }
+import ./reports { PageSize }
 import ./reports { PageSize }
 import ./scoring { Sample, Scorer, Scores }
 import ./searches { Id, Label }
@@ -66,7 +66,7 @@ fn ids_of_all_searches(state: State) -> List<Id> {
   if state.by_day.size() < searches { return state.ids_in(Range {}) }
 
   // In the order of their ids, they lie together on the disk.
-  state.by_day.all().keys().map(key => key.1).sorted()
+  state.by_day.all().keys().map(((_, id)) => id).sorted()
 }
 
 // By day and ranker. A ranker's undated searches are a sample too.

@@ -47,7 +47,10 @@ const last_day = Date { year: 2099, month: 12, day: 31 }
 
 // Returns the numbers of its first and last days.
 pub fn Range.numbers(self) -> (DayNumber, DayNumber) {
-  claim every day: Day { @has(day) == (result.0 <= day.day_number() <= result.1) }
+  claim every day: Day {
+    (first, last) = result
+    @has(day) == (first <= day.day_number() <= last)
+  }
 
   ((@since else first_day).day_number(), (@until else last_day).day_number())
 }

@@ -7,8 +7,8 @@ import server/store
 import server/verbs { Verbs }
 import ./callers { Reader }
 import ./days { Range }
-import ./reports { PageSize }
 import ./outcomes { ByQuery, Outcomes }
+import ./reports { PageSize }
 import ./state { State }
 import ./totals
 

@@ -67,6 +67,7 @@ pub fn Outcomes.replacing(self, was: Outcomes, now: Outcomes) -> Outcomes {
 
 // By device and ranker.
 pub type ByRanker = store.Table<(Label, Label), Outcomes>
+pub type RankerKey = (Label, Label)
 
 // By query. Most queries are only ever typed once, so this keeps growing, and is on disk.
 pub type ByQuery = store.Table<Text, Outcomes, store.OnDisk, QueryIndexes>
@@ -89,8 +90,8 @@ pub fn count_change(
 ) {
   proved require now.extends(was)
 
-  claim every key: (Label, Label) {
-    has_moved(by_ranker.row(key), (old by_ranker).row(key), :ranker(key.0, key.1), was, now)
+  claim every key: RankerKey {
+    has_moved(by_ranker.row(key), (old by_ranker).row(key), :ranker(key), was, now)
   }
 
   claim every query: Text {
@@ -107,12 +108,12 @@ pub fn count_change(
 }
 
 // The searches that one row of outcomes is about.
-pub type Cohort = ranker(Label, Label) | query(Text)
+pub type Cohort = ranker(RankerKey) | query(Text)
 
 pub spec fn part_in(cohort: Cohort, log: SearchLog) -> Outcomes {
   search = log.search else return Outcomes {}
   is_member = match cohort {
-    :ranker(device, ranker) => search.device == device and search.ranker == ranker
+    :ranker((device, ranker)) => search.device == device and search.ranker == ranker
     :query(query) => search.query == query
   }
 

@@ -6,8 +6,8 @@ import server/verbs { Verbs }
 import ./advantage { Estimate, Evidence, Obstacle }
 import ./callers { Reader }
 import ./figures { rounded }
-import ./reports
 import ./join { Counts }
+import ./reports
 import ./searches { Label, Position, max_results }
 import ./sources { Source }
 import ./totals

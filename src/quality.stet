@@ -31,8 +31,8 @@ fn report(counted: Totals, wanted: Wanted) -> Report {
   })
 
   var rankers = List<Scores>()
-  for device, keys in chosen.group_by(key => key.0) {
-    rankers.append(scoring.of_rankers(counted, device, keys.map(key => key.1)))
+  for device, keys in chosen.group_by(((its_device, _)) => its_device) {
+    rankers.append(scoring.of_rankers(counted, device, keys.map(((_, ranker)) => ranker)))
   }
 
   Report { rankers }

@@ -6,20 +6,18 @@ import time { DayNumber }
 import server/store
 import ./days { Day, Range }
 import ./join { Counts, SearchLog }
-import ./outcomes { Cohort, Outcomes }
+import ./outcomes { Cohort, Outcomes, RankerKey }
 import ./searches { Id, Label }
 import ./sources
 import ./state { State }
-import ./tallies { Key }
+import ./tallies { Key, device_of, listing_of, position_of }
 
 pub type Logs = store.Table<Id, SearchLog, store.OnDisk>
 
 // `State.rules` has every change keep this true.
 pub spec fn agrees_with(state: State) -> Bool {
   (every key: Key { is_tally(state.tallies.row(key), state.logs, key) })
-    and (every key: (Label, Label) {
-      is_total(state.by_ranker.row(key), state.logs, :ranker(key.0, key.1))
-    })
+    and (every key: RankerKey { is_total(state.by_ranker.row(key), state.logs, :ranker(key)) })
     and (every query: Text {
       is_total(state.by_query.row(query), state.logs, :query(query))
     })
@@ -29,8 +27,9 @@ pub spec fn agrees_with(state: State) -> Bool {
 // Whether each search is listed under its own day, and under no other.
 pub spec fn lists_each_day(state: State) -> Bool {
   every key: (DayNumber, Id) {
+    (day, id) = key
     (state.by_day.row(key) is not none)
-      == ((state.logs.row(key.1) else SearchLog {}).day()?.day_number() == key.0)
+      == ((state.logs.row(id) else SearchLog {}).day()?.day_number() == day)
   }
 }
 
@@ -70,8 +69,11 @@ pub proof fn islands_carry_over(state: State, positions: Set<Int>, device: Label
   require every a: Key {
     every b: Key {
       are_shown = was_displayed(state.logs, a) and was_displayed(state.logs, b)
-      if are_shown and a.0 == device and b.0 == device and a.1 == b.1 {
-        positions.has(a.2) == positions.has(b.2)
+      if are_shown
+          and device_of(a) == device
+          and device_of(b) == device
+          and listing_of(a) == listing_of(b) {
+        positions.has(position_of(a)) == positions.has(position_of(b))
       }
     }
   }
@@ -87,7 +89,7 @@ pub spec fn are_alike(a: Logs, b: Logs) -> Bool {
 
 pub spec fn have_the_same_totals(a: State, b: State) -> Bool {
   (every key: Key { a.tallies.row(key) == b.tallies.row(key) })
-    and (every key: (Label, Label) { a.by_ranker.row(key) == b.by_ranker.row(key) })
+    and (every key: RankerKey { a.by_ranker.row(key) == b.by_ranker.row(key) })
     and (every query: Text { a.by_query.row(query) == b.by_query.row(query) })
 }
 

@@ -5,7 +5,7 @@ import server/store
 import ./batch { Batch, Batches }
 import ./join { Counts }
 import ./searches { Label }
-import ./tallies { Key, Measure, Part, Tallies, device_of }
+import ./tallies { Key, Measure, Part, Tallies, device_of, listing_of, position_of }
 
 // The tallies that a report reads: the running ones, or those that were counted for its range.
 pub type Source = running(Tallies) | counted(Batches)
@@ -106,8 +106,12 @@ pub spec fn Source.is_row(self, key: Key, row: Counts?) -> Bool {
 pub spec fn is_island(positions: Set<Int>, source: Source, device: Label) -> Bool {
   every a: Key {
     every b: Key {
-      if source.has(a) and source.has(b) and a.0 == device and b.0 == device and a.1 == b.1 {
-        positions.has(a.2) == positions.has(b.2)
+      if source.has(a)
+          and source.has(b)
+          and device_of(a) == device
+          and device_of(b) == device
+          and listing_of(a) == listing_of(b) {
+        positions.has(position_of(a)) == positions.has(position_of(b))
       }
     }
   }

@@ -88,7 +88,7 @@ pub fn State.ids_in(self, range: Range) -> List<Id> {
 
   (first, last) = range.numbers()
   keys = @by_day.all().from(first).through(last).keys()
-  ids = keys.map(key => key.1)
+  ids = keys.map(((_, id)) => id)
   proof recount.lists_a_range(self, range, first, last, keys, ids)
   ids
 }

@@ -7,9 +7,20 @@ import ./searches { Id, Label, Position }
 pub type Tallies = store.Table<Key, Counts>
 pub type Key = (Label, Id, Position, Label)
 
+// A key has to be a tuple, since the store can't walk the rows under one field of a record.
 pub spec fn device_of(key: Key) -> Label {
   (device, _, _, _) = key
   device
+}
+
+pub spec fn listing_of(key: Key) -> Id {
+  (_, listing, _, _) = key
+  listing
+}
+
+pub spec fn position_of(key: Key) -> Position {
+  (_, _, position, _) = key
+  position
 }
 
 // One of a device's tallies, or a part of one.
@@ -32,7 +43,7 @@ pub fn count_change(edit tallies: Tallies, was: SearchLog, now: SearchLog) {
   search = now.search else return
   for at, listing in search.results {
     invariant every key: Key {
-      if key.2 <= at {
+      if position_of(key) <= at {
         has_moved(tallies, old tallies, key, was, now)
       } else {
         tallies.row(key) == (old tallies).row(key)

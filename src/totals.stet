@@ -6,12 +6,12 @@ import server/store
 import ./batch { Batches }
 import ./days { Range }
 import ./join { SearchLog }
-import ./outcomes { Cohort, Outcomes }
+import ./outcomes { Cohort, Outcomes, RankerKey }
 import ./recount
 import ./searches { Id, Label }
 import ./sources { Source }
 import ./state { State }
-import ./tallies { Key }
+import ./tallies { Key, device_of }
 
 pub data Totals { tallies: Source, by_ranker: outcomes.ByRanker, by_query: outcomes.ByQuery }
 
@@ -77,8 +77,8 @@ pub fn ignore(_: SearchLog) {}
 
 spec fn Totals.are_those_of(self, state: State, has_tallies: pure fn(Label) -> Bool) -> Bool {
   (every key: Key {
-    not has_tallies(key.0) or @tallies.is_row(key, state.tallies.row(key))
+    not has_tallies(device_of(key)) or @tallies.is_row(key, state.tallies.row(key))
   })
-    and (every key: (Label, Label) { @by_ranker.row(key) == state.by_ranker.row(key) })
+    and (every key: RankerKey { @by_ranker.row(key) == state.by_ranker.row(key) })
     and (every query: Text { @by_query.row(query) == state.by_query.row(query) })
 }

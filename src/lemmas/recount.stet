@@ -9,14 +9,8 @@ pub proof fn follows_a_save(before: State, after: State, id: Id, was: SearchLog,
     tallies.has_moved(after.tallies, before.tallies, key, was, now)
   }
 
-  require every key: (Label, Label) {
-    outcomes.has_moved(
-      after.by_ranker.row(key),
-      before.by_ranker.row(key),
-      :ranker(key.0, key.1),
-      was,
-      now,
-    )
+  require every key: RankerKey {
+    outcomes.has_moved(after.by_ranker.row(key), before.by_ranker.row(key), :ranker(key), was, now)
   }
 
   require every query: Text {
@@ -39,16 +33,14 @@ pub proof fn follows_a_save(before: State, after: State, id: Id, was: SearchLog,
       == (was_displayed(before.logs, key) or tallies.part_in(key, now).shown > 0)
   }
 
-  prove every key: (Label, Label) {
-    is_total(after.by_ranker.row(key), after.logs, :ranker(key.0, key.1))
-  } by {
+  prove every key: RankerKey { is_total(after.by_ranker.row(key), after.logs, :ranker(key)) } by {
     total_follows(
       before.logs,
       after.logs,
       id,
       before.by_ranker.row(key),
       after.by_ranker.row(key),
-      :ranker(key.0, key.1),
+      :ranker(key),
     )
   }
 
@@ -95,8 +87,8 @@ pub proof fn logs_decide_totals(a: State, b: State) {
     same_tally(a.logs, b.logs, a.tallies.row(key), b.tallies.row(key), key)
   }
 
-  prove every key: (Label, Label) { a.by_ranker.row(key) == b.by_ranker.row(key) } by {
-    same_total(a.logs, b.logs, a.by_ranker.row(key), b.by_ranker.row(key), :ranker(key.0, key.1))
+  prove every key: RankerKey { a.by_ranker.row(key) == b.by_ranker.row(key) } by {
+    same_total(a.logs, b.logs, a.by_ranker.row(key), b.by_ranker.row(key), :ranker(key))
   }
 
   prove every query: Text { a.by_query.row(query) == b.by_query.row(query) } by {
@@ -183,14 +175,19 @@ pub proof fn lists_a_range(
   require not range.is_everything()
   require every day: Day { range.has(day) == (first <= day.day_number() <= last) }
   require every key: (DayNumber, Id) {
-    keys.has(key) == (first <= key.0 <= last and state.by_day.row(key) is not none)
+    (day, _) = key
+    keys.has(key) == (first <= day <= last and state.by_day.row(key) is not none)
   }
 
   require every at in 0..keys.size {
     every earlier in 0..at { keys[earlier] != keys[at] }
   }
 
-  require ids.size == keys.size, every at in 0..ids.size { ids[at] == keys[at].1 }
+  require ids.size == keys.size,
+    every at in 0..ids.size {
+      (_, id) = keys[at]
+      ids[at] == id
+    }
 
   claim if lists_each_day(state) {
     every id: Id {

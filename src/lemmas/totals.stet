@@ -28,7 +28,7 @@ spec fn outcomes_add_up(
   by_query: outcomes.ByQuery,
   counted: Counted,
 ) -> Bool {
-  (every key: (Label, Label) { is_sum(by_ranker.row(key), counted, :ranker(key.0, key.1)) })
+  (every key: RankerKey { is_sum(by_ranker.row(key), counted, :ranker(key)) })
     and (every query: Text { is_sum(by_query.row(query), counted, :query(query)) })
 }
 
@@ -51,7 +51,7 @@ spec fn batch_adds_up(
   has_tallies: pure fn(Label) -> Bool,
 ) -> Bool {
   every key: Key {
-    if has_tallies(key.0) {
+    if has_tallies(device_of(key)) {
       batch.count(batches, key, :shown)
           == recount.sum_of(counted, log => tallies.part_in(key, log).shown)
         and batch.count(batches, key, :clicks)
@@ -81,7 +81,7 @@ proof fn counted_just_the_part(
   claim totals.are_those_of(part, has_tallies)
 
   prove every key: Key {
-    if has_tallies(key.0) { totals.tallies.is_row(key, part.tallies.row(key)) }
+    if has_tallies(device_of(key)) { totals.tallies.is_row(key, part.tallies.row(key)) }
   } by {
     prove every id: Id {
       tallies.part_in(key, part.logs.row(id) else SearchLog {})
@@ -93,14 +93,8 @@ proof fn counted_just_the_part(
     same_sum(counted, part.logs, log => tallies.part_in(key, log).bookings)
   }
 
-  prove every key: (Label, Label) { totals.by_ranker.row(key) == part.by_ranker.row(key) } by {
-    same_total(
-      counted,
-      part.logs,
-      totals.by_ranker.row(key),
-      part.by_ranker.row(key),
-      :ranker(key.0, key.1),
-    )
+  prove every key: RankerKey { totals.by_ranker.row(key) == part.by_ranker.row(key) } by {
+    same_total(counted, part.logs, totals.by_ranker.row(key), part.by_ranker.row(key), :ranker(key))
   }
 
   prove every query: Text { totals.by_query.row(query) == part.by_query.row(query) } by {
