@@ -86,7 +86,7 @@ pub proof fn order_is_ignored(a: State, posts_a: [Post], b: State, posts_b: [Pos
   require recount.agrees_with(b), make_up(posts_b, b)
   require is_subset(posts_a, posts_b), is_subset(posts_b, posts_a)
 
-  claim recount.are_alike(a.logs, b.logs)
+  claim recount.are_alike(a.logs.contents(), b.logs.contents())
   claim recount.have_the_same_totals(a, b)
 
   prove every id: Id {

@@ -14,6 +14,9 @@ import ./tallies { Key, device_of, listing_of, position_of }
 
 pub type Logs = store.Table<Id, SearchLog, store.OnDisk>
 
+// Logs that needn't be in a table, such as those that a range has counted so far.
+pub type LogMap = SpecMap<Id, SearchLog>
+
 // `State.rules` has every change keep this true.
 pub spec fn agrees_with(state: State) -> Bool {
   (every key: Key { is_tally(state.tallies.row(key), state.logs, key) })
@@ -81,9 +84,9 @@ pub proof fn islands_carry_over(state: State, positions: Set<Int>, device: Label
   claim sources.is_island(positions, :running(state.tallies), device)
 }
 
-pub spec fn are_alike(a: Logs, b: Logs) -> Bool {
+pub spec fn are_alike(a: LogMap, b: LogMap) -> Bool {
   every id: Id {
-    (a.row(id) else SearchLog {}) == (b.row(id) else SearchLog {})
+    (a.get(id) else SearchLog {}) == (b.get(id) else SearchLog {})
   }
 }
 

@@ -6,8 +6,8 @@ import server/store
 import ./batch { Batches }
 import ./days { Range }
 import ./join { SearchLog }
-import ./outcomes { Cohort, Outcomes, RankerKey }
-import ./recount
+import ./outcomes { RankerKey }
+import ./recount { LogMap }
 import ./searches { Id, Label }
 import ./sources { Source }
 import ./state { State }
@@ -48,7 +48,10 @@ pub fn in_range(
   ids = state.ids_in(range)
   for at, id in ids {
     invariant if recount.lists_each_day(state) { are_logs_of(counted, ids[..at], state) }
-    invariant if recount.lists_each_day(state) { outcomes_add_up(by_ranker, by_query, counted) }
+    invariant if recount.lists_each_day(state) {
+      recount.outcomes_add_up(by_ranker, by_query, counted)
+    }
+
     invariant if recount.lists_each_day(state) { batch_adds_up(batches, counted, needs_tallies) }
 
     log = state.logs.get(id) else panic("a search that's listed under a day is saved")

@@ -79,81 +79,121 @@ proof fn total_follows(
 }
 
 pub proof fn logs_decide_totals(a: State, b: State) {
-  require agrees_with(a), agrees_with(b), are_alike(a.logs, b.logs)
+  require agrees_with(a), agrees_with(b), are_alike(a.logs.contents(), b.logs.contents())
 
   claim have_the_same_totals(a, b)
 
-  prove every key: Key { a.tallies.row(key) == b.tallies.row(key) } by {
-    same_tally(a.logs, b.logs, a.tallies.row(key), b.tallies.row(key), key)
+  adds_up_again(a, b.logs.contents())
+  adds_up_again(b, b.logs.contents())
+}
+
+// A state's totals are also the sums over any other logs that are alike.
+pub proof fn adds_up_again(state: State, counted: LogMap) {
+  require agrees_with(state), are_alike(state.logs.contents(), counted)
+
+  claim every key: Key { is_tally_sum(state.tallies.row(key), counted, key) } by {
+    same_tally(state.logs, counted, state.tallies.row(key), key)
   }
 
-  prove every key: RankerKey { a.by_ranker.row(key) == b.by_ranker.row(key) } by {
-    same_total(a.logs, b.logs, a.by_ranker.row(key), b.by_ranker.row(key), :ranker(key))
+  claim outcomes_add_up(state.by_ranker, state.by_query, counted)
+
+  prove every key: RankerKey {
+    is_total_sum(state.by_ranker.row(key), counted, :ranker(key))
+  } by {
+    same_total(state.logs, counted, state.by_ranker.row(key), :ranker(key))
   }
 
-  prove every query: Text { a.by_query.row(query) == b.by_query.row(query) } by {
-    same_total(a.logs, b.logs, a.by_query.row(query), b.by_query.row(query), :query(query))
+  prove every query: Text {
+    is_total_sum(state.by_query.row(query), counted, :query(query))
+  } by {
+    same_total(state.logs, counted, state.by_query.row(query), :query(query))
   }
 }
 
-proof fn same_tally(a: Logs, b: Logs, row_a: Counts?, row_b: Counts?, key: Key) {
-  require are_alike(a, b), is_tally(row_a, a, key), is_tally(row_b, b, key)
+spec fn is_tally_sum(row: Counts?, counted: LogMap, key: Key) -> Bool {
+  counts = row else Counts {}
+  (row is not none) == (counts.shown > 0)
+    and counts.shown == sum_of(counted, log => tallies.part_in(key, log).shown)
+    and counts.clicks == sum_of(counted, log => tallies.part_in(key, log).clicks)
+    and counts.bookings == sum_of(counted, log => tallies.part_in(key, log).bookings)
+}
 
-  claim row_a == row_b
+pub spec fn outcomes_add_up(
+  by_ranker: outcomes.ByRanker,
+  by_query: outcomes.ByQuery,
+  counted: LogMap,
+) -> Bool {
+  (every key: RankerKey { is_total_sum(by_ranker.row(key), counted, :ranker(key)) })
+    and (every query: Text { is_total_sum(by_query.row(query), counted, :query(query)) })
+}
+
+spec fn is_total_sum(row: Outcomes?, counted: LogMap, cohort: Cohort) -> Bool {
+  ended = row else Outcomes {}
+  ended.searches >= 0
+    and (row is not none) == (ended.searches > 0)
+    and ended.searches == sum_of(counted, log => outcomes.part_in(cohort, log).searches)
+    and ended.nothing_displayed
+      == sum_of(counted, log => outcomes.part_in(cohort, log).nothing_displayed)
+    and ended.with_click == sum_of(counted, log => outcomes.part_in(cohort, log).with_click)
+    and ended.with_booking == sum_of(counted, log => outcomes.part_in(cohort, log).with_booking)
+    and ended.dead_ends == sum_of(counted, log => outcomes.part_in(cohort, log).dead_ends)
+}
+
+proof fn same_tally(logs: Logs, counted: LogMap, row: Counts?, key: Key) {
+  require are_alike(logs.contents(), counted), is_tally(row, logs, key)
+
+  claim is_tally_sum(row, counted, key)
 
   prove every id: Id {
-    tallies.part_in(key, a.row(id) else SearchLog {})
-      == tallies.part_in(key, b.row(id) else SearchLog {})
+    tallies.part_in(key, logs.row(id) else SearchLog {})
+      == tallies.part_in(key, counted.get(id) else SearchLog {})
   }
 
-  same_sum(a, b, log => tallies.part_in(key, log).shown)
-  same_sum(a, b, log => tallies.part_in(key, log).clicks)
-  same_sum(a, b, log => tallies.part_in(key, log).bookings)
+  same_sum(logs, counted, log => tallies.part_in(key, log).shown)
+  same_sum(logs, counted, log => tallies.part_in(key, log).clicks)
+  same_sum(logs, counted, log => tallies.part_in(key, log).bookings)
 }
 
-proof fn same_total(a: Logs, b: Logs, row_a: Outcomes?, row_b: Outcomes?, cohort: Cohort) {
-  require are_alike(a, b), is_total(row_a, a, cohort), is_total(row_b, b, cohort)
+proof fn same_total(logs: Logs, counted: LogMap, row: Outcomes?, cohort: Cohort) {
+  require are_alike(logs.contents(), counted), is_total(row, logs, cohort)
 
-  claim row_a == row_b
+  claim is_total_sum(row, counted, cohort)
 
   prove every id: Id {
-    outcomes.part_in(cohort, a.row(id) else SearchLog {})
-      == outcomes.part_in(cohort, b.row(id) else SearchLog {})
+    outcomes.part_in(cohort, logs.row(id) else SearchLog {})
+      == outcomes.part_in(cohort, counted.get(id) else SearchLog {})
   }
 
-  prove was_searched(a, cohort) == was_searched(b, cohort)
-
-  same_sum(a, b, log => outcomes.part_in(cohort, log).searches)
-  same_sum(a, b, log => outcomes.part_in(cohort, log).nothing_displayed)
-  same_sum(a, b, log => outcomes.part_in(cohort, log).with_click)
-  same_sum(a, b, log => outcomes.part_in(cohort, log).with_booking)
-  same_sum(a, b, log => outcomes.part_in(cohort, log).dead_ends)
+  same_sum(logs, counted, log => outcomes.part_in(cohort, log).searches)
+  same_sum(logs, counted, log => outcomes.part_in(cohort, log).nothing_displayed)
+  same_sum(logs, counted, log => outcomes.part_in(cohort, log).with_click)
+  same_sum(logs, counted, log => outcomes.part_in(cohort, log).with_booking)
+  same_sum(logs, counted, log => outcomes.part_in(cohort, log).dead_ends)
 }
 
-proof fn same_sum(a: Logs, b: Logs, amount: pure fn(SearchLog) -> Int) {
-  require every id: Id { amount_of(a.row(id), amount) == amount_of(b.row(id), amount) }
-
-  claim a.sum(amount) == b.sum(amount) by {
-    unfold a.sum(amount)
-    unfold b.sum(amount)
+proof fn same_sum(logs: Logs, counted: LogMap, amount: pure fn(SearchLog) -> Int) {
+  require every log: SearchLog { amount(log) >= 0 }, amount(SearchLog {}) == 0
+  require every id: Id {
+    amount(logs.row(id) else SearchLog {}) == amount(counted.get(id) else SearchLog {})
   }
 
-  same_sum_of_rows(a.contents(), b.contents(), amount)
+  claim logs.sum(amount) == sum_of(counted, amount) by { unfold logs.sum(amount) }
+  claim (sum_of(counted, amount) > 0)
+    == any id: Id { logs.row(id) is some(log) and amount(log) > 0 }
+
+  same_sum_of_rows(logs.contents(), counted, amount)
+  sum_is_positive(logs.contents(), amount)
 }
 
-pub spec fn amount_of(row: SearchLog?, amount: pure fn(SearchLog) -> Int) -> Int {
+spec fn amount_of(row: SearchLog?, amount: pure fn(SearchLog) -> Int) -> Int {
   if row is some(log) { amount(log) } else { 0 }
 }
 
-pub spec fn sum_of(rows: SpecMap<Id, SearchLog>, amount: pure fn(SearchLog) -> Int) -> Int {
+pub spec fn sum_of(rows: LogMap, amount: pure fn(SearchLog) -> Int) -> Int {
   rows.entry_list().sum(row => amount(row.value))
 }
 
-pub proof fn same_sum_of_rows(
-  a: SpecMap<Id, SearchLog>,
-  b: SpecMap<Id, SearchLog>,
-  amount: pure fn(SearchLog) -> Int,
-) {
+proof fn same_sum_of_rows(a: LogMap, b: LogMap, amount: pure fn(SearchLog) -> Int) {
   require every id: Id { amount_of(a.get(id), amount) == amount_of(b.get(id), amount) }
   decreases a.size() + b.size()
 
@@ -162,6 +202,18 @@ pub proof fn same_sum_of_rows(
   if a.size() + b.size() == 0 { return }
   id = if a.size() > 0 { a.entry_list()[0].key } else { b.entry_list()[0].key }
   same_sum_of_rows(a.without(id), b.without(id), amount)
+}
+
+proof fn sum_is_positive(rows: LogMap, amount: pure fn(SearchLog) -> Int) {
+  require every log: SearchLog { amount(log) >= 0 }
+  decreases rows.size()
+
+  claim sum_of(rows, amount) >= 0
+  claim (sum_of(rows, amount) > 0) == any id: Id { rows.get(id) is some(log) and amount(log) > 0 }
+
+  if rows.size() > 0 {
+    sum_is_positive(rows.without(rows.entry_list()[0].key), amount)
+  }
 }
 
 pub proof fn lists_a_range(
