@@ -11,7 +11,7 @@ import ./join { SearchLog }
 import ./reports { PageSize }
 import ./reports { PageSize }
 import ./scoring { Sample, Scorer, Scores }
-import ./searches { Id, Label }
+import ./searches { Label }
 import ./state { State }
 import ./totals
 
@@ -42,7 +42,7 @@ fn report(state: State, range: Range, wanted: Wanted) -> Report {
   var samples = Samples()
   counted = totals.in_range(state, range, it => it == device, log => add(edit samples, log, device))
   if range.is_everything() {
-    for id in ids_of_all_searches(state) {
+    for id in state.ids_in(range) {
       add(edit samples, state.logs.get(id) else panic("a search that's listed is saved"), device)
     }
   }
@@ -57,16 +57,6 @@ fn report(state: State, range: Range, wanted: Wanted) -> Report {
   })
 
   Report { total: chosen.size, days: rows }
-}
-
-// The store is slow to walk searches that have long lists, so that's only done to find undated
-// ones.
-fn ids_of_all_searches(state: State) -> List<Id> {
-  searches = state.by_ranker.all().values().sum(it => it.searches)
-  if state.by_day.size() < searches { return state.ids_in(Range {}) }
-
-  // In the order of their ids, they lie together on the disk.
-  state.by_day.all().keys().map(((_, id)) => id).sorted()
 }
 
 // By day and ranker. A ranker's undated searches are a sample too.

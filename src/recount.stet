@@ -1,6 +1,6 @@
 // What each running total should be, if it were counted again from all of the saved searches. This
 // is only for proofs, and never runs.
-part lemmas/recount
+part lemmas/days, lemmas/recount
 
 import time { DayNumber }
 import server/store

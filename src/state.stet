@@ -70,11 +70,20 @@ fn State.save(edit self, id: Id, log: SearchLog) {
   proof recount.follows_a_save(old self, self, id, was, log)
 }
 
-// Returns the ids of the searches in a range. With neither end, that's every id that has a log.
+// Returns the ids of the searches in a range. With neither end, it may also give some that have
+// only clicks or bookings so far.
 pub fn State.ids_in(self, range: Range) -> List<Id> {
   claim if recount.lists_each_day(self) {
     every id: Id {
-      result.has(id) == (@logs.row(id) is some(log) and range.has(log.day()))
+      is_in_range = @logs.row(id) is some(log) and range.has(log.day())
+      result.has(id) == is_in_range or (is_in_range and range.is_everything())
+    }
+  }
+
+  // With neither end, no search is left out, dated or not.
+  claim if recount.agrees_with(self) and range.is_everything() {
+    every id: Id {
+      if @logs.row(id)?.search is not none { result.has(id) }
     }
   }
 
@@ -84,13 +93,43 @@ pub fn State.ids_in(self, range: Range) -> List<Id> {
     }
   }
 
-  if range.is_everything() { return @logs.all().keys() }
+  if range.is_everything() {
+    // The store is slow to walk logs that have long lists, so that's only done when it has to be.
+    if @has_undated_searches() { return @logs.all().keys() }
+
+    // In the order of their ids, the logs lie together on the disk.
+    return @dated_ids_in(range).sorted()
+  }
+
+  @dated_ids_in(range)
+}
+
+fn State.dated_ids_in(self, range: Range) -> List<Id> {
+  claim if recount.lists_each_day(self) {
+    every id: Id {
+      result.has(id) == (@logs.row(id)?.day() is some(day) and range.has(day))
+    }
+  }
+
+  claim if recount.lists_each_day(self) { result.all_distinct(id => id) }
 
   (first, last) = range.numbers()
   keys = @by_day.all().from(first).through(last).keys()
   ids = keys.map(((_, id)) => id)
   proof recount.lists_a_range(self, range, first, last, keys, ids)
   ids
+}
+
+// Every search is counted under its ranker, and just the dated ones are listed under a day.
+fn State.has_undated_searches(self) -> Bool {
+  claim if recount.agrees_with(self) and not result {
+    every id: Id {
+      if @logs.row(id)?.search is some(search) { search.day is not none }
+    }
+  }
+
+  proof recount.counts_undated_searches(self)
+  @by_day.size() < @by_ranker.all().values().sum(it => it.searches)
 }
 
 pub State is saved_state.Stored {

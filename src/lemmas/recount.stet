@@ -215,51 +215,3 @@ proof fn sum_is_positive(rows: LogMap, amount: pure fn(SearchLog) -> Int) {
     sum_is_positive(rows.without(rows.entry_list()[0].key), amount)
   }
 }
-
-pub proof fn lists_a_range(
-  state: State,
-  range: Range,
-  first: Int,
-  last: Int,
-  keys: [(DayNumber, Id)],
-  ids: [Id],
-) {
-  require not range.is_everything()
-  require every day: Day { range.has(day) == (first <= day.day_number() <= last) }
-  require every key: (DayNumber, Id) {
-    (day, _) = key
-    keys.has(key) == (first <= day <= last and state.by_day.row(key) is not none)
-  }
-
-  require every at in 0..keys.size {
-    every earlier in 0..at { keys[earlier] != keys[at] }
-  }
-
-  require ids.size == keys.size,
-    every at in 0..ids.size {
-      (_, id) = keys[at]
-      ids[at] == id
-    }
-
-  claim if lists_each_day(state) {
-    every id: Id {
-      ids.has(id) == (state.logs.row(id) is some(log) and range.has(log.day()))
-    }
-  }
-
-  claim if lists_each_day(state) {
-    every at in 0..ids.size {
-      every earlier in 0..at { ids[earlier] != ids[at] }
-    }
-  }
-
-  if not lists_each_day(state) { return }
-
-  prove every id: Id {
-    ids.has(id) == (state.logs.row(id) is some(log) and range.has(log.day()))
-  } by {
-    if (state.logs.row(id) else SearchLog {}).day() is some(day) {
-      prove keys.has((day.day_number(), id)) == range.has(day)
-    }
-  }
-}
