@@ -47,7 +47,7 @@ Report is Json { writes_null = true }
 
 fn show(_: Reader, request: Request, wanted: Wanted) -> Report {
   reports.answer<Wanted, Report>(request, wanted.since, wanted.until, (state, range) => {
-    report(totals.in_range(state, range, device => device == wanted.device).tallies, wanted)
+    report(totals.in_range(state, range, :only(wanted.device)).tallies, wanted)
   })
 }
 

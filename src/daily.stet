@@ -7,13 +7,12 @@ import server/http { Request }
 import server/verbs { Verbs }
 import ./callers { Reader }
 import ./days { Day, Range }
-import ./join { SearchLog }
 import ./reports { PageSize }
 import ./reports { PageSize }
 import ./scoring { Sample, Scorer, Scores }
 import ./searches { Label }
 import ./state { State }
-import ./totals
+import ./totals { Scan }
 
 pub fn add_routes(edit router: http.Router<Text>) { router.read("GET /daily", show) }
 
@@ -38,16 +37,16 @@ fn show(_: Reader, request: Request, wanted: Wanted) -> Report {
 }
 
 fn report(state: State, range: Range, wanted: Wanted) -> Report {
-  device = wanted.device
-  var samples = Samples()
-  counted = totals.in_range(state, range, it => it == device, log => add(edit samples, log, device))
-  if range.is_everything() {
-    for id in state.ids_in(range) {
-      add(edit samples, state.logs.get(id) else panic("a search that's listed is saved"), device)
+  // By day and ranker. A ranker's undated searches are a sample too.
+  var samples = Map<(Day?, Label), Sample>()
+  var scan = Scan(state, range, :only(wanted.device))
+  while scan.next() is some(log) {
+    if log.search is some(search) and search.device == wanted.device {
+      samples.get_or_insert((search.day, search.ranker), Sample()).add(log)
     }
   }
 
-  scorer = Scorer(counted, device)
+  scorer = Scorer(scan.totals(), wanted.device)
   chosen = samples.keys()
     .filter(((_, ranker)) => (wanted.ranker else ranker) == ranker)
     .sorted_by(((day, ranker)) => (day?.day_number() else Int.max_value(), ranker[..]))
@@ -57,13 +56,4 @@ fn report(state: State, range: Range, wanted: Wanted) -> Report {
   })
 
   Report { total: chosen.size, days: rows }
-}
-
-// By day and ranker. A ranker's undated searches are a sample too.
-type Samples = Map<(Day?, Label), Sample>
-
-fn add(edit samples: Samples, log: SearchLog, device: Label) {
-  search = log.search else return
-  if search.device != device { return }
-  samples.get_or_insert((search.day, search.ranker), Sample()).add(log)
 }

@@ -39,7 +39,7 @@ fn show(_: Reader, request: Request, wanted: Wanted) -> Report {
 
 fn report(state: State, range: Range, wanted: Wanted) -> Report {
   check_cursor(wanted.from, state)
-  by_query = totals.in_range(state, range, needs_tallies: _ => false).by_query
+  by_query = totals.in_range(state, range, :no_device).by_query
   repeated = by_query.all_by(it => it.worst_first).through(-wanted.min_times)
   page = repeated.page(wanted.from, wanted.limit, (query, ended) => {
     if ended.dead_ends * 100 < ended.searches * wanted.min_percent { return none }

@@ -33,7 +33,7 @@ data Report is Json { positions: List<Row> }
 
 fn show(_: Reader, request: Request, wanted: Wanted) -> Report {
   reports.answer<Wanted, Report>(request, wanted.since, wanted.until, (state, range) => {
-    counted = totals.in_range(state, range, device => device == wanted.device)
+    counted = totals.in_range(state, range, :only(wanted.device))
     report(counted.tallies, wanted.device, wanted.baseline)
   })
 }

@@ -7,7 +7,7 @@ import ./callers { Reader }
 import ./reports
 import ./scoring { Scores }
 import ./searches { Label }
-import ./totals { Totals }
+import ./totals { Devices, Totals }
 
 pub fn add_routes(edit router: http.Router<Text>) { router.read("GET /quality", show) }
 
@@ -16,8 +16,9 @@ data Wanted is http.Query { device: Label?, since: Date?, until: Date?, ranker: 
 data Report is Json { rankers: List<Scores> }
 
 fn show(_: Reader, request: Request, wanted: Wanted) -> Report {
+  devices: Devices = if wanted.device is some(device) { :only(device) } else { :all }
   reports.answer<Wanted, Report>(request, wanted.since, wanted.until, (state, range) => {
-    report(totals.in_range(state, range, device => (wanted.device else device) == device), wanted)
+    report(totals.in_range(state, range, devices), wanted)
   })
 }
 

@@ -15,19 +15,26 @@ proof fn everything_is_one_part(state: State, range: Range) {
   }
 }
 
+spec fn are_ids_in(range: Range, ids: [Id], state: State) -> Bool {
+  ids.all_distinct(id => id) and every id: Id {
+    ids.has(id) == (state.logs.row(id) is some(log) and range.has(log.day()))
+  }
+}
+
 spec fn are_logs_of(counted: LogMap, ids: [Id], state: State) -> Bool {
   every id: Id {
     identical(counted.get(id), if ids.has(id) { state.logs.row(id) } else { none })
   }
 }
 
-spec fn batch_adds_up(
-  batches: Batches,
-  counted: LogMap,
-  has_tallies: pure fn(Label) -> Bool,
-) -> Bool {
+spec fn Counter.adds_up(self, devices: Devices) -> Bool {
+  recount.outcomes_add_up(@by_ranker, @by_query, @counted)
+    and batch_adds_up(@batches, @counted, devices)
+}
+
+spec fn batch_adds_up(batches: Batches, counted: LogMap, devices: Devices) -> Bool {
   every key: Key {
-    if has_tallies(device_of(key)) {
+    if devices.has(device_of(key)) {
       batch.count(batches, key, :shown)
           == recount.sum_of(counted, log => tallies.part_in(key, log).shown)
         and batch.count(batches, key, :clicks)
@@ -36,19 +43,4 @@ spec fn batch_adds_up(
           == recount.sum_of(counted, log => tallies.part_in(key, log).bookings)
     }
   }
-}
-
-proof fn counted_just_the_part(
-  totals: Totals,
-  counted: LogMap,
-  part: State,
-  has_tallies: pure fn(Label) -> Bool,
-) {
-  require recount.agrees_with(part), recount.are_alike(part.logs.contents(), counted)
-  require recount.outcomes_add_up(totals.by_ranker, totals.by_query, counted)
-  require totals.tallies is :counted(batches) and batch_adds_up(batches, counted, has_tallies)
-
-  claim totals.are_those_of(part, has_tallies)
-
-  recount.adds_up_again(part, counted)
 }
