@@ -1,7 +1,7 @@
 // Gathers a device's tallies into a history for each listing.
 import ./join { Counts }
 import ./searches { Id, Label, Position }
-import ./sources { Source }
+import ./sources { Passed, Source }
 import ./tallies { Measure, Part }
 
 pub data Cell { position: Position, counts: Counts }
@@ -20,18 +20,16 @@ pub fn histories(source: Source, device: Label, only_ranker: Label? = none) -> L
   }
 
   var found = List<History>()
-  for part in source.walk(device) {
-    invariant every it in _rest.remaining() { source.has(it.key(device)) }
+  var passed: Passed = proof_only([])
+  source.walk(device, only_ranker, edit passed, part => {
     invariant come_from(found, source, device, only_ranker)
     invariant every figure: Figure {
-      in_histories(figure, found) + in_parts(figure, _rest.remaining(), only_ranker)
-        == in_parts(figure, source.parts(device), only_ranker)
+      in_histories(figure, found) == in_parts(figure, passed, only_ranker)
     }
 
-    if only_ranker is some(wanted) and part.ranker != wanted { continue }
     prove has_tally(source, device, part.listing, part.position, only_ranker)
     add_cell(edit found, part.listing, part.position, part.counts)
-  }
+  })
 
   found
 }

@@ -12,7 +12,7 @@ import ./join { Counts, SearchLog }
 import ./outcomes { Outcomes }
 import ./scale { Scale }
 import ./searches { Id, Label, Position }
-import ./sources { Source }
+import ./sources { Passed, Source }
 import ./tallies { Part }
 import ./totals { Totals }
 
@@ -180,11 +180,10 @@ fn sums_by_ranker(source: Source, device: Label, scale: Scale) -> Map<Text, Sums
   claim are_sums_of(result, source, device, scale)
 
   var found = Map<Text, Sums>()
-  for part in source.walk(device) {
-    invariant every it in _rest.remaining() { source.has(it.key(device)) }
+  var passed: Passed = proof_only([])
+  source.walk(device, none, edit passed, part => {
     invariant every name: Label {
-      (found.get(name) else Sums {}).on_scale.clicks + clicks_used(_rest.remaining(), name, scale)
-        == clicks_used(source.parts(device), name, scale)
+      (found.get(name) else Sums {}).on_scale.clicks == clicks_used(passed, name, scale)
     }
 
     invariant every name: Label {
@@ -194,7 +193,7 @@ fn sums_by_ranker(source: Source, device: Label, scale: Scale) -> Map<Text, Sums
 
     prove source.has(part.key(device))
     found.get_or_insert(part.ranker, Sums {}).add(part.position, part.counts, scale)
-  }
+  })
 
   found
 }

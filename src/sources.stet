@@ -1,8 +1,7 @@
 // Gives a report one way to walk a device's tallies, wherever they come from.
 part lemmas/sources
 
-import server/store
-import ./batch { Batch, Batches }
+import ./batch { Batches }
 import ./join { Counts }
 import ./searches { Label }
 import ./tallies { Key, Measure, Part, Tallies, device_of, listing_of, position_of }
@@ -10,62 +9,65 @@ import ./tallies { Key, Measure, Part, Tallies, device_of, listing_of, position_
 // The tallies that a report reads: the running ones, or those that were counted for its range.
 pub type Source = running(Tallies) | counted(Batches)
 
-// A walk over one device's tallies, by listing, then position, then ranker.
-pub type Walk { place: Place }
-  // It leaves out none of a table's rows.
-  claim if @place is :in_table(rows) { rows.plan.is_exact and not rows.plan.is_limited }
+// The parts that a walk has been through, for a caller's invariants to name.
+pub type Passed = ProofOnly<List<Part>>
 
-type Place = in_table(store.Iter<Key, Counts>) | in_batch(batch: read Batch, done: Size) | nowhere
+// Goes through a device's tallies by listing, then position, then ranker, and visits those of one
+// ranker or of all.
+pub inline fn Source.walk(
+  self,
+  device: Label,
+  only_ranker: Label?,
+  edit passed: Passed,
+  visit: fn(Part),
+) {
+  proved require passed.is_empty()
 
-pub fn Source.walk(self, device: Label) -> Walk {
   // A proof doesn't know the order of a table's walk, and so it only says which parts there are.
-  claim is_permutation(result.remaining(), @parts(device))
-  claim every part in result.remaining() { @has(part.key(device)) }
+  claim is_permutation(passed, @parts(device))
 
-  place: Place = match self {
+  match self {
     :running(table) => {
       rows = table.all().under(device)
-      proof same_parts(rows.rows_left(), table.contents(), key => device_of(key) == device)
-      :in_table(rows)
-    }
-    :counted(batches) => if batches.get(device) is some(own) { :in_batch(own, 0) } else { :nowhere }
-  }
+      spec var unread = rows.rows_left()
+      proof same_parts(unread, table.contents(), key => device_of(key) == device)
+      for row in rows {
+        invariant every key: Key { _rest.rows_left().get(key) == unread.get(key) }
+        invariant is_permutation(passed + parts_in(unread), @parts(device))
 
-  Walk { place }
+        key = row.key()
+        spec counts = unread.get(key) else Counts {}
+        prove @has(key) and device_of(key) == device
+        proof takes_one_row(unread, key, counts)
+
+        // Reading a row's counts takes time, so its ranker is tested first.
+        (_, _, _, ranker) = key
+        if is_wanted(ranker, only_ranker) { visit(Part.of(key, row.value())) }
+        passed = proof_only(passed + [Part.of(key, counts)])
+        spec unread = unread.without(key)
+      }
+
+      proof same_parts(unread, Rows(), _ => false)
+      prove parts_in(unread).is_empty()
+      prove is_permutation(passed, @parts(device))
+    }
+    :counted(batches) => {
+      own = batches.get(device) else return
+      for at in 0..own.size() {
+        invariant passed == own.parts()[..at]
+
+        part = own.part(at)
+        prove @has(part.key(device))
+        if is_wanted(part.ranker, only_ranker) { visit(part) }
+        passed = proof_only(passed + [part])
+      }
+    }
+  }
 }
 
-pub Walk is Iterator {
-  fn next(edit self) -> Part? {
-    claim if result is some(part) {
-      is_permutation((old self).remaining(), [part] + @remaining())
-    } else {
-      (old self).remaining().is_empty()
-    }
-
-    match edit @place {
-      :in_table(rows) => {
-        spec before = rows.rows_left()
-        row = try rows.next()
-        (key, counts) = (row.key(), row.value())
-        proof takes_one_row(before, rows.rows_left(), key, counts)
-        Part.of(key, counts)
-      }
-      :in_batch(own, done) => {
-        if done >= own.size() { return none }
-        done += 1
-        own.part(done - 1)
-      }
-      :nowhere => none
-    }
-  }
-}
-
-pub spec fn Walk.remaining(self) -> [Part] {
-  match @place {
-    :in_table(rows) => parts_in(rows.rows_left())
-    :in_batch(own, done) => own.parts()[min(done, own.size())..]
-    :nowhere => []
-  }
+fn is_wanted(ranker: Label, only_ranker: Label?) -> Bool {
+  wanted = only_ranker else return true
+  ranker == wanted
 }
 
 // These add up to the device's tallies.

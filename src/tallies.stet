@@ -23,11 +23,11 @@ pub spec fn position_of(key: Key) -> Position {
   position
 }
 
-// One of a device's tallies, or a part of one.
-pub data Part { listing: Id, position: Position, ranker: Label, counts: Counts }
+// One of a device's tallies, or a part of one. A report visits millions, so it borrows its names.
+pub data Part { listing: read Id, position: Position, ranker: read Label, counts: Counts }
 
-pub fn Part.of(take key: Key, counts: Counts) -> Part {
-  (_, listing, position, ranker) = take key
+pub fn Part.of(key: Key, counts: Counts) -> Part {
+  (_, listing, position, ranker) = key
   Part { listing, position, ranker, counts }
 }
 

@@ -23,13 +23,8 @@ proof fn same_parts(rows: Rows, table: Rows, is_kept: pure fn(Key) -> Bool) {
   }
 }
 
-proof fn takes_one_row(before: Rows, after: Rows, key: Key, counts: Counts) {
-  require before.get(key) == counts
-  require every other: Key { after.get(other) == before.without(key).get(other) }
+proof fn takes_one_row(rows: Rows, key: Key, counts: Counts) {
+  require rows.get(key) == counts
 
-  claim is_permutation(parts_in(before), [Part.of(key, counts)] + parts_in(after))
-
-  same_parts(after, before.without(key), _ => true)
-  prove is_permutation(parts_in(after), parts_in(before.without(key)))
-  prove is_permutation(parts_in(before), [Part.of(key, counts)] + parts_in(before.without(key)))
+  claim is_permutation(parts_in(rows), [Part.of(key, counts)] + parts_in(rows.without(key)))
 }
