@@ -61,13 +61,10 @@ pub proof fn counts_undated_searches(state: State) {
     } by {
       if row.value.search is some(own) {
         prove identical(state.logs.row(row.key), some(row.value))
-        prove was_searched(state.logs, :ranker((own.device, own.ranker)))
         prove state.by_ranker.row((own.device, own.ranker)) is not none
       }
     }
 
-    prove sum_of(state.logs.contents(), one_if_searched)
-      <= sum_of(state.logs.contents(), log => one_if_under(state.by_ranker.entries(), log))
     lists_no_more(state.by_day.contents(), state.logs.contents().without(id))
   }
 }
@@ -88,7 +85,6 @@ proof fn rankers_add_up(rows: [(RankerKey, Outcomes)], logs: Logs) {
 
   (key, ended) = rows.first() else return
   (cohort, others) = (Cohort.ranker(key), rows[1..])
-  prove is_total(ended, logs, cohort)
   rankers_add_up(others, logs)
   same_sum(logs, logs.contents(), log => outcomes.part_in(cohort, log).searches)
   sum_is_at_most(
@@ -97,9 +93,6 @@ proof fn rankers_add_up(rows: [(RankerKey, Outcomes)], logs: Logs) {
     log => one_if_under(others, log),
     log => outcomes.part_in(cohort, log).searches,
   )
-
-  prove ended.searches == sum_of(logs.contents(), log => outcomes.part_in(cohort, log).searches)
-  prove rows.sum(((_, it)) => it.searches) == ended.searches + others.sum(((_, it)) => it.searches)
 }
 
 proof fn sum_is_at_most(

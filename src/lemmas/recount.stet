@@ -103,6 +103,7 @@ pub proof fn adds_up_again(state: State, counted: LogMap) {
     same_total(state.logs, counted, state.by_ranker.row(key), :ranker(key))
   }
 
+  // The argument for a query is the same as for a ranker.
   prove every query: Text {
     is_total_sum(state.by_query.row(query), counted, :query(query))
   } by {
