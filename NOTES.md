@@ -24,10 +24,11 @@ Neither SPEC.md nor README.md gives these.
 ### Posts
 - Ids, devices and rankers are compared byte for byte, so `Mobile` and `mobile` are two devices.
 - All of the site's tokens share one set of search ids.
-- Queries that differ only in case or spacing are one query, which is kept case-folded, so Gießen is
-  shown as giessen. Any Unicode space counts as a space, and the Turkish İ and ı count as i. A saved
-  query is never respelled, so one that an older version saved with İ, ı or a non-ASCII space has
-  its own row in `/dead-ends`.
+- Queries that differ only in case or spacing are one query, which is kept case-folded. That can
+  misspell it, so Gießen is shown as giessen and Ρόδος as ρόδοσ, and Maße and Masse are one query.
+  Any Unicode space counts as a space, and the Turkish İ and ı count as i. A saved query is never
+  respelled, so one that an older version saved with İ, ı or a non-ASCII space has its own row in
+  `/dead-ends`.
 - A search that has the same listing twice is refused.
 - A result's position is its place in `results`, even if some above it weren't displayed.
 - A `time` follows RFC 3339's own grammar, so a space for the T, or an offset such as +0100, gets
