@@ -8,7 +8,6 @@ import server/verbs { Verbs }
 import ./callers { Reader }
 import ./days { Day, Range }
 import ./reports { PageSize }
-import ./reports { PageSize }
 import ./scoring { Sample, Scorer, Scores }
 import ./searches { Label }
 import ./state { State }

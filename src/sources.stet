@@ -47,6 +47,7 @@ pub inline fn Source.walk(
         spec unread = unread.without(key)
       }
 
+      // The walk has no rows left, so none is unread.
       proof same_parts(unread, Rows(), _ => false)
       prove parts_in(unread).is_empty()
       prove is_permutation(passed, @parts(device))

@@ -7,7 +7,8 @@ import ./searches { Id, Label, Position }
 pub type Tallies = store.Table<Key, Counts>
 pub type Key = (Label, Id, Position, Label)
 
-// A key has to be a tuple, since the store can't walk the rows under one field of a record.
+// These name a key's parts. It's a tuple, since the store can't walk the rows under one field of a
+// record.
 pub spec fn device_of(key: Key) -> Label {
   (device, _, _, _) = key
   device
